@@ -1,0 +1,62 @@
+// Time on the office's own clock, counted in minutes from the start of 1 January of the year 1.
+// That day is a Monday, so weeks begin at multiples of `per_week`.
+
+import time { Date }
+
+pub const per_day = 24 * 60
+pub const per_week = 7 * per_day
+
+// The calendar ends with the year 9999, since a date's year has four digits.
+const day_count = 3_652_059
+pub const end_of_calendar = day_count * per_day
+const days_before_1970 = 719_162
+
+pub type Day = Int where 0 <= it < day_count
+
+// A minute of the calendar, or the instant at which it begins.
+pub type Minute = Int where 0 <= it < end_of_calendar
+
+// The instant at which some minute ends.
+pub type Deadline = Int where 0 < it <= end_of_calendar
+
+// Minutes since midnight, from 00:00 to 24:00.
+pub type ClockTime = Int where 0 <= it <= per_day
+
+pub type Weekday = mon | tue | wed | thu | fri | sat | sun
+
+// Returns none for a date in the year 0.
+pub fn day_of(date: Date) -> Day? { Day.of(date.day_number() + days_before_1970) }
+
+pub fn date_of(day: Day) -> Date { Date.from_day_number(day - days_before_1970) }
+
+// Reads a time such as 09:30.
+pub fn parse_clock_time(text: Str) -> ClockTime? {
+  (hour, some(minute)) = text.cut(':') else return none
+  if hour.size != 2 or minute.size != 2 { return none }
+  hours = try u8.of(try hour.parse_digits(10))
+  minutes = try minute.parse_digits(10)
+  if minutes >= 60 { return none }
+  ClockTime.of(Int(hours) * 60 + Int(minutes))
+}
+
+// Reads a start such as "2027-01-06 09:30", which may have a T in place of the space.
+pub fn parse_start(text: Str) -> Minute? {
+  (date, some(clock)) = text.cut(if text.has('T') { 'T' } else { ' ' }) else return none
+  day = try day_of(try Date.parse(date))
+  clock_time = try parse_clock_time(clock)
+  if clock_time == per_day { return none }
+  day * per_day + clock_time
+}
+
+fn format(day: Day, clock_time: ClockTime) -> Text {
+  clock = "{(clock_time / 60).zero_pad(2)}:{(clock_time % 60).zero_pad(2)}"
+  "{Weekday.all[day % 7].name} {date_of(day)} {clock}"
+}
+
+pub fn format_start(start: Minute) -> Text { format(start / per_day, start % per_day) }
+
+// Midnight is shown as 24:00, so that a deadline stays on its day if the office closes then.
+pub fn format_deadline(deadline: Deadline) -> Text {
+  last_minute = deadline - 1
+  format(last_minute / per_day, last_minute % per_day + 1)
+}
