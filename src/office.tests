@@ -1,0 +1,42 @@
+test "each day gets the hours of its line" {
+  long = Hours { open: Span { from: 540, to: 1050 }, lunch: Span { from: 750, to: 810 } }
+  short = Hours { open: Span { from: 0, to: 1440 }, lunch: none }
+  text = "sun 00:00-24:00 # all day\r\n\n\thalf-days 13:00\ntue-thu  09:00-17:30 lunch 12:30-13:30"
+  expect parse(text)
+    == Office { days: [none, long, long, long, none, none, short], half_day_closing: 780 }
+}
+
+expect parse("mon 09:00-17:00").half_day_closing == 720
+
+fn problem_in(line: Str) -> Problem? {
+  _ = parse("sat 09:00-12:00\nhalf-days 11:00\n{line}") catch e {
+    expect e.line_number == 3
+    return e.problem
+  }
+
+  none
+}
+
+test problem_in {
+  "mon 09:00-17:00"                   => none
+  "mon"                               => :bad_line
+  "mon 09:00-17:00 tea 15:00-15:10"   => :bad_line
+  "monday 09:00-17:00"                => :bad_days
+  "fri-mon 09:00-17:00"               => :bad_days
+  "mon 09:00"                         => :bad_span
+  "mon 09:00-09:00"                   => :bad_span
+  "mon 22:00-06:00"                   => :bad_span
+  "mon 09:00-24:01"                   => :bad_time
+  "mon 09:00-17:00 lunch 09:00-10:00" => :lunch_outside
+  "mon 09:00-17:00 lunch 16:00-17:00" => :lunch_outside
+  "fri-sun 09:00-17:00"               => :repeated_day
+  "half-days 11:00"                   => :repeated_half_days
+}
+
+test "the office works from opening to closing, apart from lunch" {
+  office = parse("tue 09:00-17:00 lunch 12:00-13:00")
+  tuesday = 8 * per_day
+  for time in [540, 719, 780, 1019] { expect office.is_usually_open(tuesday + time) }
+  for time in [539, 720, 779, 1020] { expect not office.is_usually_open(tuesday + time) }
+  expect not office.is_usually_open(tuesday - per_day + 600)
+}
