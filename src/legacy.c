@@ -1,6 +1,7 @@
 // The C side of legacy.stet. It only converts values, and leaves every decision to legacy/.
 // files: legacy
-// cc: -O2 -Ilegacy legacy/holidays.c
+// cc: -O2 -Ilegacy legacy/holidays.c legacy/counter.c
+#include "counter.h"
 #include "holidays.h"
 #include "stet.h"
 
@@ -16,4 +17,22 @@ static HolidayList legacy_in_years(int64_t first, int64_t last) {
     stet_push(&found, (Holiday){to_stet_date(date), kind == HOLIDAY ? Kind_holiday : Kind_half_day});
   }
   return found;
+}
+
+static struct office to_old_office(Office office) {
+  struct office old = {.half_day_closes = office.half_day_closing};
+  for (int weekday = MONDAY; weekday <= SUNDAY; weekday++) {
+    if (!office.days.data[weekday].is_some) continue;
+    Hours hours = office.days.data[weekday].value;
+    Span lunch = hours.lunch.is_some ? hours.lunch.value : (Span){0, 0};
+    old.days[weekday] = (struct hours){hours.open.from, hours.open.to, lunch.from, lunch.to};
+  }
+  return old;
+}
+
+static StampOrNone legacy_add_working_minutes(Office office, Stamp start, int64_t promise) {
+  struct office old = to_old_office(office);
+  struct stamp clock = {{start.date.year, start.date.month, start.date.day}, start.minute};
+  if (!add_working_minutes(&old, &clock, promise)) return (StampOrNone){.is_some = false};
+  return (StampOrNone){.is_some = true, .value = {to_stet_date(clock.date), clock.minute}};
 }

@@ -1,5 +1,7 @@
 // These tests call the real C code.
 
+import ./samples { at, office_of, office_text }
+
 fn days_of(year: Year, kind: Kind) -> Text {
   found = Holidays.in_years(year, year).filter(holiday => holiday.kind == kind)
   found.map(holiday => "{holiday.date.month.zero_pad(2)}-{holiday.date.day.zero_pad(2)}").join(" ")
@@ -56,4 +58,29 @@ fn plain_holidays(year: Int) -> List<Holiday> {
 
 test "the holidays of every year follow the published rules" {
   for year in 1..=9999 { expect Holidays.in_years(year, year) == plain_holidays(year) }
+}
+
+fn old_deadline(start: Str, promise: Promise) -> Text {
+  due = deadline(office_of(office_text), at(start), promise) else return "none"
+  minutes.format_start(due)
+}
+
+// It skips lunch, nights, weekends, holidays and the afternoon of a half day.
+test old_deadline {
+  "2027-01-06 12:00", 60  => "wed 2027-01-06 14:00"
+  "2027-01-06 20:00", 1   => "thu 2027-01-07 09:01"
+  "2027-01-08 15:30", 60  => "mon 2027-01-11 09:30"
+  "2027-03-25 17:00", 60  => "tue 2027-03-30 09:30"
+  "2027-12-23 17:00", 240 => "wed 2027-12-29 09:30"
+  "9999-12-30 17:00", 600 => "none"
+}
+
+test "a deadline at closing time rolls over to the next opening" {
+  expect old_deadline("2027-01-06 16:30", 60) == "thu 2027-01-07 09:00"
+  expect old_deadline("2027-01-06 11:30", 60) == "wed 2027-01-06 13:30"
+}
+
+test "the day that it starts on is counted as an ordinary day" {
+  expect old_deadline("2027-01-01 09:00", 60) == "fri 2027-01-01 10:00"
+  expect old_deadline("2027-12-24 14:00", 60) == "fri 2027-12-24 15:00"
 }

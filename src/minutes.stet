@@ -19,6 +19,9 @@ pub type Minute = Int where 0 <= it < end_of_calendar
 // The instant at which some minute ends.
 pub type Deadline = Int where 0 < it <= end_of_calendar
 
+// How many working minutes a reply may take.
+pub type Promise = Int where 0 < it <= end_of_calendar
+
 // Minutes since midnight, from 00:00 to 24:00.
 pub type ClockTime = Int where 0 <= it <= per_day
 
