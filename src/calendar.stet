@@ -1,0 +1,200 @@
+// The new method. A deadline is where the running total of working minutes has grown by the promise
+// since the start. That total is the usual week's, less what holidays and half days have taken.
+
+import ./legacy { Kind }
+import ./minutes { Day, Deadline, Minute, Promise, end_of_calendar, per_day }
+import ./office { Office }
+import ./week { Week, usual_total, usually_works }
+
+// A holiday or a half day.
+pub data DayOff { day: Day, kind: Kind }
+
+pub type DaysOff = List<DayOff> where every i in 1..it.size { it[i - 1].day < it[i].day }
+
+type Total = Int where 0 <= it <= end_of_calendar
+
+pub type Calendar {
+  pub readonly week: Week,
+  pub readonly days_off: DaysOff,
+  lost: List<Total>,  // The usual working minutes that the first 0, 1, 2… days off take away.
+}
+  claim @lost.size == @days_off.size + 1 and @lost[0] == 0
+  claim every i, off in @days_off { @lost[i + 1] == @lost[i] + minutes_lost(@week.office, off) }
+
+// What it means for the office to work in this minute.
+pub spec fn Calendar.works(self, minute: Int) -> Bool {
+  is_afternoon = minute.floor_mod(per_day) >= @week.office.half_day_closing
+  is_off = any off in @days_off {
+    off.day == minute.floor_div(per_day) and (off.kind is :holiday or is_afternoon)
+  }
+
+  usually_works(@week.office, minute) and not is_off
+}
+
+// The working minutes between two instants, counted one at a time.
+pub spec fn Calendar.working_minutes(self, from: Int, to: Int) -> Int {
+  claim 0 <= result <= max(to - from, 0)
+  decreases max(to - from, 0)
+
+  if to <= from { return 0 }
+  @working_minutes(from, to - 1) + if @works(to - 1) { 1 } else { 0 }
+}
+
+// The office is shut from this instant until midnight.
+fn DayOff.shuts(self, office: Office) -> Size {
+  match @kind {
+    :holiday => @day * per_day
+    :half_day => @day * per_day + office.half_day_closing
+  }
+}
+
+fn DayOff.ends(self) -> Size { (@day + 1) * per_day }
+
+pub fn Calendar.of(take week: Week, take days_off: DaysOff) -> Calendar {
+  claim result.week == week and result.days_off == days_off
+
+  var lost: List<Total> = [0]
+  for i, off in days_off {
+    invariant lost.size == i + 1 and lost[0] == 0
+    invariant every j in 0..i {
+      lost[j + 1] == lost[j] + minutes_lost(week.office, days_off[j])
+    }
+
+    lost.push(lost[i] + week.total_at(off.ends()) - week.total_at(off.shuts(week.office)))
+  }
+
+  Calendar { week, days_off, lost }
+}
+
+// The working minutes before this instant.
+pub fn Calendar.total_at(self, instant: Size) -> Int {
+  claim result == @working_minutes(0, instant)
+
+  past = @days_off.partition_point(off => off.ends() <= instant)
+  proof total_between_days_off(self, past, instant)
+  counted = match @days_off.get(past) {
+    some(next) => min(instant, next.shuts(@week.office))
+    none => instant
+  }
+
+  @week.total_at(counted) - @lost[past]
+}
+
+// The first instant at which the running total is `total`, which is the end of a working minute.
+// It may be past the end of the calendar.
+pub fn Calendar.reaches(self, total: Int) -> Int {
+  require total > 0
+  claim @working_minutes(0, result) == total
+  claim @working_minutes(0, result - 1) == total - 1
+
+  past = @days_off.size.partition_point(i => {
+    @week.total_at(@days_off[i].shuts(@week.office)) - @lost[i] < total
+  })
+
+  instant = @week.reaches(total + @lost[past])
+  proof if past > 0 {
+    usual_total_grows(@week.office, instant, @days_off[past - 1].ends())
+  }
+
+  proof if past < @days_off.size {
+    usual_total_grows(@week.office, @days_off[past].shuts(@week.office), instant - 1)
+  }
+
+  proof total_between_days_off(self, past, instant)
+  proof total_between_days_off(self, past, instant - 1)
+  instant
+}
+
+// Returns none if the calendar ends first.
+pub fn Calendar.deadline(self, start: Minute, promise: Promise) -> Deadline? {
+  claim never panics
+  claim (result is none) == (@working_minutes(start, end_of_calendar) < promise)
+  claim if result is some(due) { @working_minutes(start, due) == promise }
+
+  // It ends a working minute, so it stays at closing time, and is never inside a break.
+  claim if result is some(due) { start < due and @works(due - 1) }
+
+  due = @reaches(@total_at(start) + promise)
+  proof counts_add_up(self, start, due)
+  proof counts_add_up(self, due, start)
+  proof counts_add_up(self, start, end_of_calendar)
+  proof counts_add_up(self, due, end_of_calendar)
+  proof counts_add_up(self, end_of_calendar, due - 1)
+  Deadline.of(due)
+}
+
+pub proof fn later_start_is_never_due_earlier(
+  calendar: Calendar,
+  start: Minute,
+  later: Minute,
+  promise: Promise,
+) {
+  require start <= later
+  claim if calendar.deadline(later, promise) is some(later_due) {
+    calendar.deadline(start, promise) is some(due) and due <= later_due
+  }
+}
+
+pub proof fn deadline_stays_at_closing(
+  calendar: Calendar,
+  start: Minute,
+  promise: Promise,
+  closing: Deadline,
+) {
+  require calendar.works(closing - 1) and not calendar.works(closing)
+  require calendar.working_minutes(start, closing) == promise
+  claim calendar.deadline(start, promise) == closing
+
+  counts_add_up(calendar, start, closing)
+  counts_add_up(calendar, start, end_of_calendar)
+  counts_add_up(calendar, closing, end_of_calendar)
+  if calendar.deadline(start, promise) is some(due) {
+    counts_add_up(calendar, start, due)
+    counts_add_up(calendar, due, closing - 1)
+    counts_add_up(calendar, closing, due - 1)
+  }
+}
+
+pub proof fn nothing_falls_due_on_a_holiday(calendar: Calendar, start: Minute, promise: Promise) {
+  claim if calendar.deadline(start, promise) is some(due) {
+    not calendar.days_off.has(DayOff { day: (due - 1) / per_day, kind: :holiday })
+  }
+}
+
+spec fn minutes_lost(office: Office, off: DayOff) -> Int {
+  usual_total(office, off.ends()) - usual_total(office, off.shuts(office))
+}
+
+proof fn usual_total_grows(office: Office, from: Int, to: Int) {
+  claim if from <= to { usual_total(office, from) <= usual_total(office, to) }
+}
+
+pub proof fn counts_add_up(calendar: Calendar, from: Int, to: Int) {
+  claim if 0 <= from <= to {
+    calendar.working_minutes(0, to)
+      == calendar.working_minutes(0, from) + calendar.working_minutes(from, to)
+  }
+}
+
+// The running total's formula, for an instant at which `past` days off are over.
+proof fn total_between_days_off(calendar: Calendar, past: Int, instant: Int) {
+  require 0 <= past <= calendar.days_off.size, instant >= 0
+  require past == 0 or calendar.days_off[past - 1].ends() <= instant
+  require past == calendar.days_off.size or instant <= calendar.days_off[past].ends()
+  decreases instant + past
+
+  spec office = calendar.week.office
+  spec counted = if past < calendar.days_off.size {
+    min(instant, calendar.days_off[past].shuts(office))
+  } else {
+    instant
+  }
+
+  claim calendar.working_minutes(0, instant) == usual_total(office, counted) - calendar.lost[past]
+
+  if past > 0 and instant == calendar.days_off[past - 1].ends() {
+    total_between_days_off(calendar, past - 1, instant)
+  } else if instant > 0 {
+    total_between_days_off(calendar, past, instant - 1)
+  }
+}

@@ -1,0 +1,72 @@
+import ./samples { office_of, office_text }
+
+// Tuesday and Friday of the first week are holidays, and Thursday is a half day.
+fn due(office: Str, start: Str, promise: Promise) -> Text {
+  days_off: DaysOff = [
+    DayOff { day: 1, kind: :holiday },
+    DayOff { day: 3, kind: :half_day },
+    DayOff { day: 4, kind: :holiday },
+  ]
+  calendar = Calendar.of(Week.of(office_of(office)) else panic("it never opens"), days_off)
+  minutes.format_deadline(calendar.deadline(samples.at(start), promise) else return "none")
+}
+
+test "a deadline at closing time, or at the start of lunch, stays there" {
+  expect due(office_text, "0001-01-01 16:30", 60) == "mon 0001-01-01 17:30"
+  expect due(office_text, "0001-01-01 11:30", 60) == "mon 0001-01-01 12:30"
+  expect due(office_text, "0001-01-04 11:00", 60) == "thu 0001-01-04 12:00"
+  expect due("mon-sun 00:00-24:00", "0001-01-01 23:00", 60) == "mon 0001-01-01 24:00"
+}
+
+test "a minute more goes on to the next opening" {
+  expect due(office_text, "0001-01-01 16:30", 61) == "wed 0001-01-03 09:01"
+  expect due(office_text, "0001-01-01 11:30", 61) == "mon 0001-01-01 13:31"
+  expect due(office_text, "0001-01-04 11:00", 61) == "mon 0001-01-08 09:01"
+}
+
+test "a start on a holiday, or after a half day has closed, waits for the next opening" {
+  expect due(office_text, "0001-01-02 10:00", 60) == "wed 0001-01-03 10:00"
+  expect due(office_text, "0001-01-04 14:00", 60) == "mon 0001-01-08 10:00"
+}
+
+test "there's no deadline past the end of the calendar" {
+  expect due("mon-sun 00:00-24:00", "9999-12-31 23:00", 60) == "fri 9999-12-31 24:00"
+  expect due("mon-sun 00:00-24:00", "9999-12-31 23:00", 61) == "none"
+  expect due("mon 09:00-09:01", "9999-12-31 23:59", end_of_calendar) == "none"
+}
+
+// Counts one minute at a time. `kinds` has an item for each of the first days.
+fn plain_deadline(office: Office, kinds: [Kind?], start: Int, promise: Int) -> Int {
+  var now = start, left = promise
+  while left > 0 {
+    day = now / 1440
+    time = now % 1440
+    now += 1
+    hours = office.days[day % 7] else continue
+    if day < kinds.size and kinds[day] == :holiday { continue }
+    if day < kinds.size and kinds[day] == :half_day and time >= office.half_day_closing { continue }
+    if hours.lunch is some(lunch) and lunch.from <= time < lunch.to { continue }
+    if hours.open.from <= time < hours.open.to { left -= 1 }
+  }
+
+  now
+}
+
+type EarlyStart = Int where 0 <= it < 21 * per_day
+
+test "it agrees with counting one minute at a time" (
+  office: Office,
+  kinds: List<Kind?>,
+  start: EarlyStart,
+  length: u16,
+) {
+  week = Week.of(office) else return
+  promise = 1 + Int(length) % (3 * week.total_at(minutes.per_week))  // Up to three weeks' work.
+  var days_off = List<DayOff>()
+  for day, kind in kinds {
+    if kind is some(found) { days_off.push(DayOff { day, kind: found }) }
+  }
+
+  expect Calendar.of(week, days_off).deadline(start, promise)
+    == plain_deadline(office, kinds, start, promise)
+}
