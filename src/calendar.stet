@@ -1,8 +1,8 @@
 // The new method. A deadline is where the running total of working minutes has grown by the promise
 // since the start. That total is the usual week's, less what holidays and half days have taken.
 
-import ./legacy { Kind }
-import ./minutes { Day, Deadline, Minute, Promise, end_of_calendar, per_day }
+import ./legacy { Holidays, Kind }
+import ./minutes { Count, Day, Deadline, Minute, Promise, end_of_calendar, per_day }
 import ./office { Office }
 import ./week { Week, usual_total, usually_works }
 
@@ -11,12 +11,10 @@ pub data DayOff { day: Day, kind: Kind }
 
 pub type DaysOff = List<DayOff> where every i in 1..it.size { it[i - 1].day < it[i].day }
 
-type Total = Int where 0 <= it <= end_of_calendar
-
 pub type Calendar {
   pub readonly week: Week,
   pub readonly days_off: DaysOff,
-  lost: List<Total>,  // The usual working minutes that the first 0, 1, 2… days off take away.
+  lost: List<Count>,  // The usual working minutes that the first 0, 1, 2… days off take away.
 }
   claim @lost.size == @days_off.size + 1 and @lost[0] == 0
   claim every i, off in @days_off { @lost[i + 1] == @lost[i] + minutes_lost(@week.office, off) }
@@ -53,7 +51,7 @@ fn DayOff.ends(self) -> Size { (@day + 1) * per_day }
 pub fn Calendar.of(take week: Week, take days_off: DaysOff) -> Calendar {
   claim result.week == week and result.days_off == days_off
 
-  var lost: List<Total> = [0]
+  var lost: List<Count> = [0]
   for i, off in days_off {
     invariant lost.size == i + 1 and lost[0] == 0
     invariant every j in 0..i {
@@ -64,6 +62,16 @@ pub fn Calendar.of(take week: Week, take days_off: DaysOff) -> Calendar {
   }
 
   Calendar { week, days_off, lost }
+}
+
+// The calendar that has the old module's holidays and half days, for every year.
+pub fn with_holidays(take week: Week) -> Calendar {
+  days_off = Holidays.in_years(1, 9999).map(holiday => {
+    day = minutes.day_of(holiday.date) else panic("the old module listed a day in the year 0")
+    DayOff { day, kind: holiday.kind }
+  })
+
+  Calendar.of(week, days_off)
 }
 
 // The working minutes before this instant.

@@ -19,6 +19,9 @@ pub type Minute = Int where 0 <= it < end_of_calendar
 // The instant at which some minute ends.
 pub type Deadline = Int where 0 < it <= end_of_calendar
 
+// A number of minutes or hours. No more than this would fit in the calendar.
+pub type Count = Int where 0 <= it <= end_of_calendar
+
 // How many working minutes a reply may take.
 pub type Promise = Int where 0 < it <= end_of_calendar
 
@@ -32,14 +35,16 @@ pub fn day_of(date: Date) -> Day? { Day.of(date.day_number() + days_before_1970)
 
 pub fn date_of(day: Day) -> Date { Date.from_day_number(day - days_before_1970) }
 
+fn parse_count(digits: Str) -> Count? { Count.of(try digits.parse_digits(10)) }
+
 // Reads a time such as 09:30.
 pub fn parse_clock_time(text: Str) -> ClockTime? {
   (hour, some(minute)) = text.cut(':') else return none
   if hour.size != 2 or minute.size != 2 { return none }
-  hours = try u8.of(try hour.parse_digits(10))
-  minutes = try minute.parse_digits(10)
+  hours = try parse_count(hour)
+  minutes = try parse_count(minute)
   if minutes >= 60 { return none }
-  ClockTime.of(Int(hours) * 60 + Int(minutes))
+  ClockTime.of(hours * 60 + minutes)
 }
 
 // Reads a start such as "2027-01-06 09:30", which may have a T in place of the space.
@@ -49,6 +54,15 @@ pub fn parse_start(text: Str) -> Minute? {
   clock_time = try parse_clock_time(clock)
   if clock_time == per_day { return none }
   day * per_day + clock_time
+}
+
+// Reads a promise such as 8h, 7h30m or 45m. There's no unit for days, since they differ in length.
+pub fn parse_promise(text: Str) -> Promise? {
+  (before, after) = text.cut('h')
+  hours = if after is none { 0 } else { try parse_count(before) }
+  rest = after else before
+  minutes = if rest.is_empty() { 0 } else { try parse_count(try rest.strip_suffix("m")) }
+  Promise.of(hours * 60 + minutes)
 }
 
 fn format(day: Day, clock_time: ClockTime) -> Text {

@@ -21,6 +21,22 @@ test parse_clock_time {
 
 expect parse_start("2027-01-06 16:05").map(start => format_start(start)) == "wed 2027-01-06 16:05"
 
+test parse_promise {
+  "8h"                    => 480
+  "7h30m"                 => 450
+  "90m"                   => 90
+  "0h1m"                  => 1
+  "0h"                    => none
+  ""                      => none
+  "8"                     => none
+  "7h30"                  => none
+  "h5m"                   => none
+  "2d"                    => none
+  "-1h"                   => none
+  "9223372036854775807h"  => none
+  "99999999999999999999m" => none
+}
+
 test format_deadline {
   1               => "mon 0001-01-01 00:01"
   per_day         => "mon 0001-01-01 24:00"
