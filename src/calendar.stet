@@ -1,7 +1,7 @@
 // The new method. A deadline is where the running total of working minutes has grown by the promise
 // since the start. That total is the usual week's, less what holidays and half days have taken.
 
-import ./legacy { Holidays, Kind }
+import ./legacy { Holidays, Kind, Year }
 import ./minutes { Count, Day, Deadline, Minute, Promise, end_of_calendar, per_day }
 import ./office { Office }
 import ./week { Week, usual_total, usually_works }
@@ -64,14 +64,20 @@ pub fn Calendar.of(take week: Week, take days_off: DaysOff) -> Calendar {
   Calendar { week, days_off, lost }
 }
 
-// The calendar that has the old module's holidays and half days, for every year.
-pub fn with_holidays(take week: Week) -> Calendar {
-  days_off = Holidays.in_years(1, 9999).map(holiday => {
+// The calendar that has the old module's holidays and half days. Tests ask for fewer years.
+pub fn with_holidays(take week: Week, first: Year = 1, last: Year = 9999) -> Calendar {
+  days_off = Holidays.in_years(first, last).map(holiday => {
     day = minutes.day_of(holiday.date) else panic("the old module listed a day in the year 0")
     DayOff { day, kind: holiday.kind }
   })
 
   Calendar.of(week, days_off)
+}
+
+// Returns none for an ordinary day.
+pub fn Calendar.kind_of(self, day: Int) -> Kind? {
+  off = try @days_off.get(@days_off.partition_point(earlier => earlier.day < day))
+  if off.day == day { off.kind } else { none }
 }
 
 // The working minutes before this instant.
@@ -111,6 +117,14 @@ pub fn Calendar.reaches(self, total: Int) -> Int {
   proof total_between_days_off(self, past, instant)
   proof total_between_days_off(self, past, instant - 1)
   instant
+}
+
+// The working minute that has `total` others before it.
+pub fn Calendar.working_minute_after(self, total: Int) -> Int {
+  require total >= 0
+  claim @working_minutes(0, result) == total and @works(result)
+
+  @reaches(total + 1) - 1
 }
 
 // Returns none if the calendar ends first.

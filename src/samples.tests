@@ -1,7 +1,9 @@
 // Values that several modules' tests share.
 
-import ./minutes { Minute }
+import ./calendar { Calendar }
+import ./minutes { Day, Minute, per_day }
 import ./office { Office }
+import ./week { Week }
 
 pub const office_text = """
   mon-thu 09:00-17:30 lunch 12:30-13:30
@@ -14,3 +16,10 @@ pub fn office_of(text: Str) -> Office {
 }
 
 pub fn at(text: Str) -> Minute { minutes.parse_start(text) else panic("bad sample time") }
+
+pub fn day(date: Str) -> Day { at("{date} 00:00") / per_day }
+
+// It has the real holidays of 2026 to 2029.
+pub fn sample_calendar(text: Str = office_text) -> Calendar {
+  calendar.with_holidays(Week.of(office_of(text)) else panic("it never opens"), 2026, 2029)
+}
