@@ -1,0 +1,73 @@
+// Says why the old counter's deadline differs from the new one. A cause is only given if it
+// predicts the old deadline to the minute, so a fault can't hide behind one that's known.
+
+import ./calendar { Calendar, counts_add_up }
+import ./minutes { Deadline, Minute, Promise, per_day }
+
+pub table Cause     | is_deliberate: Bool {
+  closing_rollover  | true
+  half_day_rollover | true
+  lunch_rollover    | true
+  holiday_start     | false
+  half_day_start    | false
+  unexplained       | false
+}
+
+// What the two methods say about one start. The old counter may have no answer.
+pub data Answers { start: Minute, old_due: Minute?, new_due: Deadline }
+
+fn rollover_cause(calendar: Calendar, closing: Deadline, opening: Minute) -> Cause {
+  day = (closing - 1) / per_day
+  if opening / per_day == day { return :lunch_rollover }
+  if calendar.kind_of(day) == :half_day { :half_day_rollover } else { :closing_rollover }
+}
+
+// The deadline, after any rollover, if the rest of the start's day had its usual hours.
+fn due_if_first_day_is_ordinary(calendar: Calendar, start: Minute, promise: Promise) -> Int {
+  week = calendar.week
+  midnight = (start / per_day + 1) * per_day
+  first_day = week.total_at(midnight) - week.total_at(start)
+  if promise < first_day { return week.reaches(week.total_at(start) + promise + 1) - 1 }
+  calendar.working_minute_after(calendar.total_at(midnight) + promise - first_day)
+}
+
+// Returns none if the two agree.
+pub fn cause_of(calendar: Calendar, promise: Promise, answers: Answers) -> Cause? {
+  proved require calendar.working_minutes(answers.start, answers.new_due) == promise
+  proved require calendar.works(answers.new_due - 1)
+  claim (result is none) == (answers.old_due == answers.new_due)
+  claim (result is some(cause) and cause.is_deliberate) == is_rollover(calendar, answers)
+
+  // A deliberate change never gives or takes a working minute.
+  claim if result is some(cause) and cause.is_deliberate {
+    answers.old_due is some(due) and calendar.working_minutes(answers.start, due) == promise
+  }
+
+  Answers { start, old_due, new_due } = answers
+  old_minute = old_due else return :unexplained
+  if old_minute == new_due { return none }
+
+  next_opening = calendar.working_minute_after(calendar.total_at(new_due))
+  proof counts_add_up(calendar, new_due, old_minute)
+  proof counts_add_up(calendar, start, old_minute)
+  proof counts_add_up(calendar, start, new_due)
+  proof counts_add_up(calendar, old_minute, new_due - 1)
+  proof counts_add_up(calendar, old_minute + 1, next_opening)
+  proof counts_add_up(calendar, next_opening + 1, old_minute)
+  if old_minute == next_opening { return rollover_cause(calendar, new_due, old_minute) }
+
+  kind = calendar.kind_of(start / per_day) else return :unexplained
+  if old_minute != due_if_first_day_is_ordinary(calendar, start, promise) { return :unexplained }
+  match kind {
+    :holiday => :holiday_start
+    :half_day => :half_day_start
+  }
+}
+
+// The new deadline is when the office shuts, and the old one is when it next opens.
+spec fn is_rollover(calendar: Calendar, answers: Answers) -> Bool {
+  opening = answers.old_due else return false
+  answers.new_due < opening
+    and calendar.working_minutes(answers.new_due, opening) == 0
+    and calendar.works(opening)
+}

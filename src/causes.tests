@@ -1,0 +1,59 @@
+import ./legacy
+import ./office { Office }
+import ./samples { at, sample_calendar }
+import ./week { Week }
+
+fn answers_for(calendar: Calendar, start: Minute, promise: Promise, old_due: Minute?) -> Answers {
+  Answers { start, old_due, new_due: calendar.deadline(start, promise) else panic("no deadline") }
+}
+
+fn real_cause(calendar: Calendar, start: Minute, promise: Promise) -> Cause? {
+  old_due = legacy.deadline(calendar.week.office, start, promise)
+  cause_of(calendar, promise, answers_for(calendar, start, promise, old_due))
+}
+
+fn cause_at(start: Str, promise: Promise) -> Cause? {
+  real_cause(sample_calendar(), at(start), promise)
+}
+
+test cause_at {
+  "2027-01-06 16:29", 60  => none
+  "2027-01-06 16:30", 60  => :closing_rollover
+  "2027-01-06 16:31", 60  => none
+  "2027-01-05 23:00", 450 => :closing_rollover
+  "2027-01-06 11:30", 60  => :lunch_rollover
+  "2027-12-23 16:30", 240 => :half_day_rollover
+  "2027-01-01 09:00", 60  => :holiday_start
+  "2027-01-01 15:00", 60  => :holiday_start
+  "2027-01-01 16:00", 60  => none
+  "2027-12-24 11:30", 60  => :half_day_start
+}
+
+fn cause_if_old_says(start: Str, old_due: Str) -> Cause? {
+  calendar = sample_calendar()
+  cause_of(calendar, 60, answers_for(calendar, at(start), 60, minutes.parse_start(old_due)))
+}
+
+// An answer that's only close to a known cause isn't put down to it.
+test cause_if_old_says {
+  "2027-01-06 16:30", "2027-01-07 09:00" => :closing_rollover
+  "2027-01-06 16:30", "2027-01-07 08:59" => :unexplained
+  "2027-01-06 16:30", "2027-01-07 09:01" => :unexplained
+  "2027-01-06 16:30", "2027-01-08 09:00" => :unexplained
+  "2027-01-06 16:30", "no answer"        => :unexplained
+  "2027-01-01 09:00", "2027-01-01 10:00" => :holiday_start
+  "2027-01-01 09:00", "2027-01-01 10:01" => :unexplained
+}
+
+test "in any office, the known causes explain all that the old counter does" (
+  office: Office,
+  offset: u8,
+  length: u16,
+) {
+  week = Week.of(office) else return
+  promise = 1 + Int(length) % (3 * week.total_at(minutes.per_week))
+  christmas = calendar.with_holidays(week, 2027, 2028)
+  for start in at("2027-12-23 00:00") + offset..at("2028-01-05 00:00") by 131 {
+    expect real_cause(christmas, start, promise) != :unexplained
+  }
+}
