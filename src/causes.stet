@@ -4,13 +4,13 @@
 import ./calendar { Calendar, counts_add_up }
 import ./minutes { Deadline, Minute, Promise, per_day }
 
-pub table Cause     | is_deliberate: Bool {
-  closing_rollover  | true
-  half_day_rollover | true
-  lunch_rollover    | true
-  holiday_start     | false
-  half_day_start    | false
-  unexplained       | false
+pub table Cause     | is_deliberate: Bool | title: Str {
+  closing_rollover  | true                | "a deadline at closing time no longer rolls over"
+  half_day_rollover | true                | "a deadline at a half day's closing no longer rolls over"
+  lunch_rollover    | true                | "a deadline at the start of lunch no longer rolls over"
+  holiday_start     | false               | "the old counter works through a holiday that it starts on"
+  half_day_start    | false               | "the old counter works all of a half day that it starts on"
+  unexplained       | false               | "no known cause gives the old counter's deadline"
 }
 
 // What the two methods say about one start. The old counter may have no answer.

@@ -1,22 +1,37 @@
 // deadlines due OFFICE [STARTS] --within TIME
+// deadlines compare OFFICE --within TIME --from DATE --to DATE [--all]
 import cli
 import io
 import system
+import time { Date }
 import ./calendar { Calendar }
-import ./minutes { Promise }
+import ./comparison
+import ./minutes { Day, Promise }
 import ./office
 import ./week { Week }
 
 // Works out when replies are due, in an office's working hours.
 type Command =
   | due(office: cli.File, starts: cli.File?, Due)  // print the deadline of each start
+  | compare(office: cli.File, Compare)  // find the starts at which the old counter disagrees
 
 data Due {
   within: PromiseOption,  // the working time promised, such as 8h or 7h30m
 }
 
+data Compare {
+  within: PromiseOption,  // the working time promised, such as 8h or 7h30m
+  from: Date,             // the first day on which to start, such as 2027-01-01
+  to: Date,               // the last day on which to start
+  all: Bool,              // list every disagreement, and not just the first three of each cause
+} where from <= to, "--from is after --to"
+
 Command is cli.Cli
 Due is cli.Cli { within as "--within TIME" }
+
+Compare is cli.Cli {
+  within as "--within TIME", from as "--from DATE", to as "--to DATE"
+}
 
 data PromiseOption { promise: Promise }
 
@@ -58,6 +73,27 @@ fn print_deadlines(calendar: Calendar, take starts: io.Reader, promise: Promise)
   })
 }
 
+fn day_of(date: Date) -> Day {
+  minutes.day_of(date) else fail BadInput { message: "{date} is before the year 1" }
+}
+
+// Returns the exit code, which is 1 if a disagreement has no known cause.
+fn print_comparison(calendar: Calendar, options: Compare) -> u8 {
+  request = comparison.Request {
+    first_day: day_of(options.from),
+    last_day: day_of(options.to),
+    promise: options.within.promise,
+    lists_all: options.all,
+  }
+
+  findings = comparison.run(calendar, request) catch comparison.PastCalendar(_) {
+    fail BadInput { message: "the deadlines run past the year 9999" }
+  }
+
+  findings.write(line => Console.print(line))
+  if findings.has_unexplained() { 1 } else { 0 }
+}
+
 fn run(command: Command) -> u8 {
   match command {
     :due(office_file, starts, options) => {
@@ -65,6 +101,7 @@ fn run(command: Command) -> u8 {
       print_deadlines(calendar, io.reader_or_stdin(starts?.path()), options.within.promise)
       0
     }
+    :compare(office_file, options) => print_comparison(read_calendar(office_file), options)
   }
 }
 

@@ -1,5 +1,6 @@
 // These tests run the real main, with the real C code, on a simulated machine.
 import server/scenarios { CommandResult, run_command, write_file }
+import ./legacy { OldCounter }
 import ./samples { office_text }
 
 fn with_tool(scene: fn()) {
@@ -50,5 +51,80 @@ test "a bad office or promise is refused" with scenarios {
 
     zero = run_command("due office --within 0h")
     expect zero.exit_code == 2 and zero.stderr.contains("must be a minute or more")
+  })
+}
+
+test "compare groups the disagreements by cause" with scenarios {
+  stdout = """
+    Compared 27 starts. The methods disagree at 13.
+
+    Deliberate change: a deadline at closing time no longer rolls over (1 start)
+      start thu 2027-12-23 13:00  old fri 2027-12-24 09:00  new thu 2027-12-23 17:00
+
+    Deliberate change: a deadline at a half day's closing no longer rolls over (1 start)
+      start thu 2027-12-23 16:00  old wed 2027-12-29 09:00  new fri 2027-12-24 12:00
+
+    Old fault: the old counter works through a holiday that it starts on (4 starts)
+      start mon 2027-12-27 08:59  old mon 2027-12-27 13:00  new wed 2027-12-29 13:00
+      start mon 2027-12-27 09:00  old mon 2027-12-27 13:00  new wed 2027-12-29 13:00
+      start mon 2027-12-27 09:01  old mon 2027-12-27 13:01  new wed 2027-12-29 13:00
+      and 1 more
+
+    Old fault: the old counter works all of a half day that it starts on (7 starts)
+      start fri 2027-12-24 08:59  old fri 2027-12-24 13:00  new wed 2027-12-29 10:00
+      start fri 2027-12-24 09:00  old fri 2027-12-24 13:00  new wed 2027-12-29 10:00
+      start fri 2027-12-24 09:01  old fri 2027-12-24 13:01  new wed 2027-12-29 10:01
+      and 4 more
+
+    """
+  with_tool(() => {
+    write_file("plain", "mon-fri 09:00-17:00")
+    expect run_command("compare plain --within 4h --from 2027-12-23 --to 2027-12-27")
+      == CommandResult { stdout }
+  })
+}
+
+test "compare lists every disagreement if it's asked to" with scenarios {
+  with_tool(() => {
+    stdout =
+      run_command("compare office --within 1h --from 2027-01-04 --to 2027-01-08 --all").stdout
+    expect stdout.contains("closing time no longer rolls over (5 starts)")
+    expect stdout.contains("the start of lunch no longer rolls over (5 starts)")
+    expect stdout.count("  start ") == 10 and not stdout.contains("more")
+  })
+}
+
+test "a disagreement with no known cause makes compare exit with 1" with scenarios {
+  stdout = """
+    Compared 18 starts. The methods disagree at 3.
+
+    Deliberate change: a deadline at closing time no longer rolls over (1 start)
+      start wed 2027-01-06 16:30  old thu 2027-01-07 09:00  new wed 2027-01-06 17:30
+
+    Deliberate change: a deadline at the start of lunch no longer rolls over (1 start)
+      start wed 2027-01-06 11:30  old wed 2027-01-06 13:30  new wed 2027-01-06 12:30
+
+    Unexplained: no known cause gives the old counter's deadline (1 start)
+      start wed 2027-01-06 08:59  old none  new wed 2027-01-06 10:00
+
+    """
+  OldCounter.add_working_minutes.answer_next(none)
+  with_tool(() => {
+    expect run_command("compare office --within 1h --from 2027-01-06 --to 2027-01-06")
+      == CommandResult { exit_code: 1, stdout }
+  })
+}
+
+test "compare refuses days that it can't cover" with scenarios {
+  with_tool(() => {
+    expect run_command("compare office --within 1h --from 0000-12-31 --to 0001-01-01")
+      == refusal("0000-12-31 is before the year 1")
+    expect run_command("compare office --within 3h --from 9999-12-30 --to 9999-12-30")
+      == refusal("the deadlines run past the year 9999")
+    expect run_command("compare office --within 179m --from 9999-12-30 --to 9999-12-30").exit_code
+      == 0
+
+    backward = run_command("compare office --within 1h --from 2027-01-02 --to 2027-01-01")
+    expect backward.exit_code == 2 and backward.stderr.contains("--from is after --to")
   })
 }
