@@ -12,3 +12,16 @@
 4. Nothing falls due on a holiday, or while the office has been shut.
 5. The old module's routine decides which days are holidays, for both methods.
 6. Every disagreement that the comparison meets is reported, and only the old rollover is ever passed as a deliberate change.
+
+## Other rules
+- Times are on the office's own clock. There are no time zones, and every day has 24 hours.
+- Dates run from the year 1 to 9999. A deadline after that is refused, and so is a comparison whose last deadline would roll over past it.
+- A promise is at least one minute.
+- A start outside working time counts from the next opening.
+- A start is a time from 00:00 to 23:59, and may have a T after its date. A deadline at midnight is printed as 24:00 of the day that ends.
+- A day has one opening and at most one lunch, and closes by 24:00. An office that never opens is refused.
+- A half day never opens the office for longer than usual, and is a day off if it closes before the usual opening.
+- `due` skips blank lines. It stops at the first line that it can't answer, after printing the earlier ones.
+- `compare` counts only the starts that it tries. The starts in the middle of a night or a holiday aren't tried, and may disagree for the same causes.
+- An old fault is reported, but doesn't change the exit code. A start that meets both the fault and a rollover is listed under the fault.
+- In the office's file, `#` begins a comment.

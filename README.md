@@ -1,3 +1,62 @@
 # Business Hours Deadlines
 
 Works out when a reply is due, for an office that promises replies within so many working hours.
+
+The office's old C module, in legacy/, decides which days are holidays and counts forward one minute at a time. This command keeps the holiday routine, and replaces the counting with running totals that jump whole weeks. It can also run both methods, and say where and why they disagree.
+
+`stet build` writes the program to tmp/main, and needs a C compiler. Keep the folder main.foreign beside it.
+
+## The office's hours
+A file such as examples/office.txt gives them. The office is shut on any day that isn't listed.
+
+    mon-thu 09:00-17:30 lunch 12:30-13:30
+    fri     09:00-16:00 lunch 12:30-13:00
+    half-days 12:00
+
+The holidays are the bank holidays of England and Wales. 24 and 31 December are half days, which close at the `half-days` time, or at 12:00 if there's no such line.
+
+## Printing deadlines
+`due` reads one start on each line, such as `2027-01-06 09:15`, from a file or from standard input. Write the promise like `4h`, `7h30m` or `45m`.
+
+    $ tmp/main due examples/office.txt examples/starts.txt --within 4h
+    wed 2027-01-06 09:15 -> wed 2027-01-06 14:15
+    wed 2027-01-06 13:30 -> wed 2027-01-06 17:30
+    thu 2027-03-25 16:00 -> tue 2027-03-30 11:30
+    fri 2027-12-24 10:00 -> wed 2027-12-29 11:00
+
+## Comparing the two methods
+`compare` tries the starts that are within a minute of an opening or a closing, and the working minutes whose deadlines are. Lunch and half days count too. It lists three disagreements for each cause, or all of them with `--all`.
+
+    $ tmp/main compare examples/office.txt --within 1h --from 2027-03-25 --to 2027-03-26
+    Compared 30 starts. The methods disagree at 12.
+
+    Deliberate change: a deadline at closing time no longer rolls over (1 start)
+      start thu 2027-03-25 16:30  old tue 2027-03-30 09:00  new thu 2027-03-25 17:30
+
+    Deliberate change: a deadline at the start of lunch no longer rolls over (1 start)
+      start thu 2027-03-25 11:30  old thu 2027-03-25 13:30  new thu 2027-03-25 12:30
+
+    Old fault: the old counter works through a holiday that it starts on (10 starts)
+      start fri 2027-03-26 08:59  old fri 2027-03-26 10:00  new tue 2027-03-30 10:00
+      start fri 2027-03-26 09:00  old fri 2027-03-26 10:00  new tue 2027-03-30 10:00
+      start fri 2027-03-26 09:01  old fri 2027-03-26 10:01  new tue 2027-03-30 10:00
+      and 7 more
+
+A cause is only named if it predicts the old deadline to the minute. Anything else is listed as unexplained, and the exit code is then 1. Bad input exits with 2.
+
+A year's comparison of a four-hour promise takes a tenth of a second. It takes longer for a longer promise, since the old counter still visits every minute.
+
+## What's proved
+These hold for any hours, any list of holidays and half days, and any start and promise. Working minutes are defined by counting them one at a time.
+- The working minutes between a start and its deadline equal the minutes promised.
+- A later start never gets an earlier deadline.
+- If the promised minutes run out just as the office shuts, that instant is the deadline.
+- The minute before a deadline is a working minute, so it's never in a break or a holiday.
+- Working out a deadline never crashes, and gives none only if the year 9999 ends first.
+- Whatever the old counter answers, that answer is given a cause exactly when it differs from the new one. It's called a deliberate change exactly when the office shuts at the new deadline and next opens at the old one.
+
+## What's only tested
+- The C module, and passing its answers on. Its holidays are compared with a second version of the rules for all 9,999 years. That they're real dates, in order, is checked at run time.
+- Reading the hours, starts and promises, and printing times, including midnight as 24:00.
+- Choosing the starts to compare, and counting and listing the disagreements.
+- Telling the three rollovers apart, and telling the old counter's faults from what's unexplained.
