@@ -53,11 +53,6 @@ pub fn Calendar.of(take week: Week, take days_off: DaysOff) -> Calendar {
 
   var lost: List<Count> = [0]
   for i, off in days_off {
-    invariant lost.size == i + 1 and lost[0] == 0
-    invariant every j in 0..i {
-      lost[j + 1] == lost[j] + minutes_lost(week.office, days_off[j])
-    }
-
     lost.push(lost[i] + week.total_at(off.ends()) - week.total_at(off.shuts(week.office)))
   }
 
@@ -106,10 +101,13 @@ pub fn Calendar.reaches(self, total: Int) -> Int {
   })
 
   instant = @week.reaches(total + @lost[past])
+
+  // The instant is after the last of those days off has ended…
   proof if past > 0 {
     usual_total_grows(@week.office, instant, @days_off[past - 1].ends())
   }
 
+  // …and no later than the office shuts for the next one.
   proof if past < @days_off.size {
     usual_total_grows(@week.office, @days_off[past].shuts(@week.office), instant - 1)
   }
@@ -168,10 +166,7 @@ pub proof fn deadline_stays_at_closing(
   claim calendar.deadline(start, promise) == closing
 
   counts_add_up(calendar, start, closing)
-  counts_add_up(calendar, start, end_of_calendar)
-  counts_add_up(calendar, closing, end_of_calendar)
   if calendar.deadline(start, promise) is some(due) {
-    counts_add_up(calendar, start, due)
     counts_add_up(calendar, due, closing - 1)
     counts_add_up(calendar, closing, due - 1)
   }

@@ -48,9 +48,8 @@ pub fn cause_of(calendar: Calendar, promise: Promise, answers: Answers) -> Cause
   if old_minute == new_due { return none }
 
   next_opening = calendar.working_minute_after(calendar.total_at(new_due))
-  proof counts_add_up(calendar, new_due, old_minute)
-  proof counts_add_up(calendar, start, old_minute)
-  proof counts_add_up(calendar, start, new_due)
+
+  // Only one working minute has this total before it, and it isn't before the new deadline.
   proof counts_add_up(calendar, old_minute, new_due - 1)
   proof counts_add_up(calendar, old_minute + 1, next_opening)
   proof counts_add_up(calendar, next_opening + 1, old_minute)

@@ -36,7 +36,6 @@ pub fn Week.of(office: Office) -> Week? {
 
   var totals: List<Size> = [0]
   for minute in 0..per_week {
-    invariant totals.size == minute + 1
     invariant every done in 0..=minute { totals[done] == usual_total(office, done) }
 
     totals.push(totals[minute] + if office.is_usually_open(minute) { 1 } else { 0 })
