@@ -52,7 +52,7 @@ These hold for any hours, any list of holidays and half days, and any start and 
 - A later start never gets an earlier deadline.
 - If the promised minutes run out just as the office shuts, that instant is the deadline.
 - The minute before a deadline is a working minute, so it's never in a break or a holiday.
-- Working out a deadline never crashes, and gives none only if the year 9999 ends first.
+- Once the running totals are built, working out a deadline never crashes, and gives none only if the year 9999 ends first.
 - Whatever the old counter answers, that answer is given a cause exactly when it differs from the new one. It's called a deliberate change exactly when the office shuts at the new deadline and next opens at the old one.
 
 ## What's only tested
