@@ -1,7 +1,7 @@
 // The new method. A deadline is where the running total of working minutes has grown by the promise
 // since the start. That total is the usual week's, less what holidays and half days have taken.
 
-import ./legacy { Holidays, Kind, Year }
+import ./legacy { Holiday, Holidays, Kind, Year }
 import ./minutes { Count, Day, Deadline, Minute, Promise, end_of_calendar, per_day }
 import ./office { Office }
 import ./week { Week, usual_total, usually_works }
@@ -59,8 +59,20 @@ pub fn Calendar.of(take week: Week, take days_off: DaysOff) -> Calendar {
   Calendar { week, days_off, lost }
 }
 
+// These are its days off, with none added or left out, and each is of the same kind.
+pub spec fn Calendar.has_exactly(self, holidays: [Holiday]) -> Bool {
+  @days_off.size == holidays.size and every i, holiday in holidays {
+    minutes.date_of(@days_off[i].day) == holiday.date and @days_off[i].kind == holiday.kind
+  }
+}
+
 // The calendar that has the old module's holidays and half days. Tests ask for fewer years.
 pub fn with_holidays(take week: Week, first: Year = 1, last: Year = 9999) -> Calendar {
+  claim result.week == week
+  claim any Holidays.in_years(from, to) returned holidays {
+    from == first and to == last and result.has_exactly(holidays)
+  }
+
   days_off = Holidays.in_years(first, last).map(holiday => {
     day = minutes.day_of(holiday.date) else panic("the old module listed a day in the year 0")
     DayOff { day, kind: holiday.kind }

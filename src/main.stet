@@ -6,9 +6,13 @@ import system
 import time { Date }
 import ./calendar { Calendar }
 import ./comparison
+import ./legacy { Holidays }
 import ./minutes { Day, Promise }
 import ./office
 import ./week { Week }
+
+// No command works out a deadline by any other calendar.
+claim before Calendar.deadline(calendar, _, _) { has_all_holidays(calendar) }
 
 // Works out when replies are due, in an office's working hours.
 type Command =
@@ -48,7 +52,16 @@ PromiseOption is FromText {
 
 type BadInput { message: Text }
 
+// The calendar has the old routine's holidays and half days, for every year.
+spec fn has_all_holidays(calendar: Calendar) -> Bool {
+  any Holidays.in_years(first, last) returned holidays {
+    first == 1 and last == 9999 and calendar.has_exactly(holidays)
+  }
+}
+
 fn read_calendar(file: cli.File) -> Calendar {
+  claim if succeeds { has_all_holidays(result) }
+
   hours = office.parse(io.read_text(file.path())) catch office.InvalidLine(e) {
     fail BadInput { message: "{file.text()}: line {e.line_number}: {e.problem.message}" }
   }

@@ -1,5 +1,6 @@
 // These tests run the real main, with the real C code, on a simulated machine.
 import server/scenarios { CommandResult, run_command, write_file }
+import ./bank_holidays { plain_holidays }
 import ./legacy { OldCounter }
 import ./samples { office_text }
 
@@ -24,6 +25,37 @@ test "due prints each deadline, from a file or from standard input" with scenari
     write_file("starts", starts)
     expect run_command("due office starts --within 4h") == CommandResult { stdout }
     expect run_command("due office --within 240m", input: starts) == CommandResult { stdout }
+  })
+}
+
+// In an office that's always open, a year's work ends as 31 December closes at noon. One holiday
+// more or less, or a half day taken for a whole one, would move that.
+test "due keeps the holidays and half days of every year" with scenarios {
+  var years_by_length = Map<Int, List<Int>>()
+  for year in 1..=9999 {
+    days = Date { year, month: 12, day: 31 }.day_of_year()
+    hours_off = plain_holidays(year).sum(off => if off.kind is :holiday { 24 } else { 12 })
+    years_by_length.get_or_insert(days * 24 - hours_off, []).push(year)
+  }
+
+  with_tool(() => {
+    write_file("always", "mon-sun 00:00-24:00")
+    for hours, years in years_by_length {
+      input = years.map(year => "{year.zero_pad(4)}-01-01 00:00").join("\n")
+      stdout = run_command("due always --within {hours}h", input: input).stdout
+      expect stdout.lines().map(line => copy line.last_bytes(16))
+        == years.map(year => "{year.zero_pad(4)}-12-31 12:00")
+    }
+  })
+}
+
+// The old counter asks the routine about each day, so a holiday that the new method lacked would
+// be unexplained.
+test "compare keeps the holidays of the first year and the last" with scenarios {
+  year = each("0001", "9999")
+  with_tool(() => {
+    result = run_command("compare office --within 1h --from {year}-01-01 --to {year}-12-29")
+    expect result.exit_code == 0 and result.stdout.contains("works through a holiday")
   })
 }
 

@@ -31,7 +31,14 @@ pub type ClockTime = Int where 0 <= it <= per_day
 pub type Weekday = mon | tue | wed | thu | fri | sat | sun
 
 // Returns none for a date in the year 0.
-pub fn day_of(date: Date) -> Day? { Day.of(date.day_number() + days_before_1970) }
+pub fn day_of(date: Date) -> Day? {
+  claim (result is none) == (date.year == 0)
+  claim if result is some(day) { date_of(day) == date }
+
+  proof time.epoch_day_round_trip(date)
+  proof time.epoch_day_is_monotonic(date, Date { year: 1, month: 1, day: 1 })
+  Day.of(date.day_number() + days_before_1970)
+}
 
 pub fn date_of(day: Day) -> Date { Date.from_day_number(day - days_before_1970) }
 
