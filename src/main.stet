@@ -6,6 +6,7 @@ import system
 import time { Date }
 import ./calendar { Calendar }
 import ./comparison
+import ./due
 import ./legacy { Holidays }
 import ./minutes { Day, Promise }
 import ./office
@@ -70,22 +71,6 @@ fn read_calendar(file: cli.File) -> Calendar {
   calendar.with_holidays(week)
 }
 
-fn print_deadlines(calendar: Calendar, take starts: io.Reader, promise: Promise) {
-  var line_number = 0
-  starts.each_line(line => {
-    line_number += 1
-    if line.trim().is_empty() { return }
-
-    start = minutes.parse_start(line.trim().utf8_lossy()) else fail BadInput {
-      message: "line {line_number}: expected a start such as 2027-01-06 09:30",
-    }
-
-    deadline = calendar.deadline(start, promise)
-      else fail BadInput { message: "line {line_number}: the deadline is after the year 9999" }
-    Console.print("{minutes.format_start(start)} -> {minutes.format_deadline(deadline)}")
-  })
-}
-
 fn day_of(date: Date) -> Day {
   minutes.day_of(date) else fail BadInput { message: "{date} is before the year 1" }
 }
@@ -111,7 +96,7 @@ fn run(command: Command) -> u8 {
   match command {
     :due(office_file, starts, options) => {
       calendar = read_calendar(office_file)
-      print_deadlines(calendar, io.reader_or_stdin(starts?.path()), options.within.promise)
+      due.print_deadlines(calendar, io.reader_or_stdin(starts?.path()), options.within.promise)
       0
     }
     :compare(office_file, options) => print_comparison(read_calendar(office_file), options)
@@ -123,6 +108,10 @@ fn main() -> u8 {
   run(command) catch e {
     match e {
       BadInput(bad) => io.report(2, "deadlines: {system.unquoted_line(bad.message)}")
+      due.RefusedLine(line) => io.report(
+        2,
+        "deadlines: {system.unquoted_line("line {line.line_number}: {line.problem.message}")}",
+      )
       io.Error(reason) => io.report(2, "deadlines: {reason}")
     }
   }

@@ -72,6 +72,60 @@ test "due stops at a start that it can't answer" with scenarios {
   })
 }
 
+test "due refuses a line that's neither blank nor a start, however short it is" with scenarios {
+  lines = ["x", "0", "9am", "#", "-", " . ", "\u{0}", "\u{a0}", "2027-01-06", "2027-01-06 09:00 x"]
+  with_tool(() => {
+    for line in lines {
+      expect run_command("due office --within 1h", input: "\n \t\r\n{line}\n")
+        == refusal("line 3: expected a start such as 2027-01-06 09:30")
+    }
+
+    write_file("binary", [0xff])
+    expect run_command("due office binary --within 1h")
+      == refusal("line 1: expected a start such as 2027-01-06 09:30")
+  })
+}
+
+type Hour = Int where 10 <= it <= 22
+type Padding = Int where 0 <= it <= 3
+type InputLine = start(Hour, Padding) | blank(Padding) | too_late | other(Char)
+type InputLines = List<InputLine> where it.size <= 12
+
+test "due answers or refuses every line that isn't blank" (
+  lines: InputLines,
+  ends_with_break: Bool,
+  uses_crlf: Bool,
+) with scenarios {
+  var texts = List<Text>(), stdout = "", problem: Text? = none
+  for index, line in lines {
+    texts.push(match line {
+      :start(hour, padding) => "{" ".repeat(padding)}2027-01-06 {hour}:15{"\t".repeat(padding)}"
+      :blank(padding) => " ".repeat(padding)
+      :too_late => "9999-12-31 23:59"
+      :other(char) => "{char}?"
+    })
+
+    if problem is not none { continue }
+    match line {
+      :start(hour, _) => stdout.add("wed 2027-01-06 {hour}:15 -> wed 2027-01-06 {hour + 1}:15\n")
+      :blank(_) => {}
+      :too_late => problem = "line {index + 1}: the deadline is after the year 9999"
+      :other(char) => {
+        line_number = if char == '\n' { index + 2 } else { index + 1 }
+        problem = "line {line_number}: expected a start such as 2027-01-06 09:30"
+      }
+    }
+  }
+
+  line_break = if uses_crlf { "\r\n" } else { "\n" }
+  input = texts.join(line_break) + if ends_with_break { line_break } else { "" }
+  ending = problem.map(message => refusal(message)) else CommandResult {}
+  with_tool(() => {
+    write_file("always", "mon-sun 00:00-24:00")
+    expect run_command("due always --within 1h", input: input) == CommandResult { ..ending, stdout }
+  })
+}
+
 test "a bad office or promise is refused" with scenarios {
   with_tool(() => {
     write_file("empty", "")
