@@ -1,6 +1,6 @@
 // An office's usual hours, and the file that gives them.
 
-import ./minutes { ClockTime, Weekday, per_day }
+import ./minutes { ClockTime, Weekday, clock_text, per_day }
 
 // It includes the minute that begins at `from`, but not the one that begins at `to`.
 pub data Span { from: ClockTime, to: ClockTime } where from < to
@@ -42,9 +42,39 @@ pub data InvalidLine { line_number: Int, problem: Problem }
 
 type Line = blank | hours(Weekday, Weekday, Hours) | half_days(ClockTime)
 
+spec fn span_text(span: Span) -> [u8] { clock_text(span.from) + "-" + clock_text(span.to) }
+
+spec fn spells_days(word: [u8], first: Weekday, last: Weekday) -> Bool {
+  if first == last and word == first.name { return true }
+  Int(first) <= Int(last) and word == first.name + "-" + last.name
+}
+
+// The file's grammar, which says how each kind of line is written.
+spec fn says(line: [u8], meaning: Line) -> Bool {
+  words = line.cut('#').0.word_list()
+  match meaning {
+    :blank => words.size == 0
+    :half_days(closing) =>
+      words.size == 2 and words[0] == "half-days" and words[1] == clock_text(closing)
+    :hours(first, last, hours) => {
+      has_lunch_words = match hours.lunch {
+        some(lunch) => words.size == 4 and words[2] == "lunch" and words[3] == span_text(lunch)
+        none => words.size == 2
+      }
+
+      has_lunch_words and spells_days(words[0], first, last) and words[1] == span_text(hours.open)
+    }
+  }
+}
+
 fn parse_time(text: Str) -> ClockTime { minutes.parse_clock_time(text) else fail Problem.bad_time }
 
 fn parse_span(text: Str) -> Span {
+  claim if succeeds { text == span_text(result) }
+  claim every span: Span {
+    if text == span_text(span) { succeeds and result == span }
+  }
+
   (first, some(second)) = text.cut('-') else fail Problem.bad_span
   from = parse_time(first)
   to = parse_time(second)
@@ -52,12 +82,21 @@ fn parse_span(text: Str) -> Span {
   Span { from, to }
 }
 
-fn parse_hours(days: Str, open_text: Str, lunch_text: Str?) -> Line {
-  (first_name, last_name) = days.cut('-')
+fn parse_days(text: Str) -> (Weekday, Weekday) {
+  claim if succeeds { spells_days(text, result.0, result.1) }
+  claim every first: Weekday, last: Weekday {
+    if spells_days(text, first, last) { succeeds and result == (first, last) }
+  }
+
+  (first_name, last_name) = text.cut('-')
   first = Weekday.from_name(first_name) else fail Problem.bad_days
   last = Weekday.from_name(last_name else first_name) else fail Problem.bad_days
   if Int(first) > Int(last) { fail Problem.bad_days }
+  (first, last)
+}
 
+fn parse_hours(days: Str, open_text: Str, lunch_text: Str?) -> Line {
+  (first, last) = parse_days(days)
   open = parse_span(open_text)
   lunch: Span? = if lunch_text is some(text) { parse_span(text) } else { none }
   if not lunch_fits(open, lunch) { fail Problem.lunch_outside }
@@ -65,6 +104,11 @@ fn parse_hours(days: Str, open_text: Str, lunch_text: Str?) -> Line {
 }
 
 fn parse_line(line: Str) -> Line {
+  claim if succeeds { says(line, result) }
+  claim every meaning: Line {
+    if says(line, meaning) { succeeds and result == meaning }
+  }
+
   (content, _) = line.cut('#')
   match content.words().list() {
     [] => :blank
@@ -75,19 +119,101 @@ fn parse_line(line: Str) -> Line {
   }
 }
 
+spec fn gives_hours(line: [u8], day: Int, hours: Hours) -> Bool {
+  any first: Weekday, last: Weekday {
+    Int(first) <= day <= Int(last) and says(line, :hours(first, last, hours))
+  }
+}
+
+spec fn is_valid(line: [u8]) -> Bool {
+  any meaning: Line { says(line, meaning) }
+}
+
+spec fn is_about_day(line: [u8], day: Int) -> Bool {
+  any hours: Hours { gives_hours(line, day, hours) }
+}
+
+spec fn is_about_half_days(line: [u8]) -> Bool {
+  any closing: ClockTime { says(line, :half_days(closing)) }
+}
+
+// The two lines give the same day's hours, or both say when half days close.
+spec fn clash(line: [u8], other: [u8]) -> Bool {
+  (is_about_half_days(line) and is_about_half_days(other))
+    or any day in 0..7 { is_about_day(line, day) and is_about_day(other, day) }
+}
+
+// Each day has just the hours that a line gives it, and is shut if none does.
+spec fn are_days_as_written(lines: [Str], days: [Hours?; 7]) -> Bool {
+  every day in 0..7 {
+    every hours: Hours {
+      (days[day] == hours) == any line in lines { gives_hours(line, day, hours) }
+    }
+  }
+}
+
+// The office is the one that these lines describe, and no line is ignored.
+pub spec fn is_as_written(lines: [Str], office: Office) -> Bool {
+  (every line in lines { is_valid(line) })
+    and are_days_as_written(lines, office.days)
+    and (every line in lines {
+      if is_about_half_days(line) { says(line, :half_days(office.half_day_closing)) }
+    })
+    and (office.half_day_closing == 12 * 60 or any line in lines { is_about_half_days(line) })
+}
+
+// This line breaks the grammar, or clashes with an earlier one.
+spec fn is_at_fault(lines: [Str], index: Int) -> Bool {
+  line = lines.get(index) else return false
+  not is_valid(line) or any earlier in lines[..index] { clash(earlier, line) }
+}
+
 pub fn parse(text: Str) -> Office {
+  claim if succeeds { is_as_written(text.lines(), result) }
+
+  claim if fails InvalidLine { line_number, .. } { is_at_fault(text.lines(), line_number - 1) }
+
   var days: [Hours?; 7] = [none; 7], half_day_closing: ClockTime? = none
-  for index, line in text.lines() {
+  lines = text.lines()
+  for index, line in lines {
+    invariant every done in lines[..index] { is_valid(done) }
+    invariant are_days_as_written(lines[..index], days)
+    invariant every closing: ClockTime {
+      (half_day_closing == closing)
+        == any done in lines[..index] { says(done, :half_days(closing)) }
+    }
+
     line_number = index + 1
     parsed = parse_line(line) catch problem { fail InvalidLine { line_number, problem } }
+    spec earlier_days = days
     match parsed {
       :blank => {}
-      :hours(first, last, hours) => for day in Int(first)..=Int(last) {
-        if days[day] is not none { fail InvalidLine { line_number, problem: :repeated_day } }
+      :hours(first, last, hours) => for day in Int(first)..Int(last) + 1 {
+        invariant every other in 0..7 {
+          if Int(first) <= other < day {
+            earlier_days[other] is none and days[other] == hours
+          } else {
+            days[other] == earlier_days[other]
+          }
+        }
+
+        if days[day] is not none {
+          prove gives_hours(line, day, hours)
+          prove is_about_day(line, day)
+          prove earlier_days[day] is some(given)
+            and any done in lines[..index] { gives_hours(done, day, given) }
+          prove any done in lines[..index] { is_about_day(done, day) }
+          prove any done in lines[..index] { clash(done, line) }
+          fail InvalidLine { line_number, problem: :repeated_day }
+        }
+
         days[day] = hours
       }
       :half_days(closing) => {
         if half_day_closing is not none {
+          prove is_about_half_days(line)
+          prove any done in lines[..index] { is_about_half_days(done) }
+          prove any done in lines[..index] { clash(done, line) }
           fail InvalidLine { line_number, problem: :repeated_half_days }
         }
 

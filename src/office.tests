@@ -1,3 +1,5 @@
+import ./samples
+
 test "each day gets the hours of its line" {
   long = Hours { open: Span { from: 540, to: 1050 }, lunch: Span { from: 750, to: 810 } }
   short = Hours { open: Span { from: 0, to: 1440 }, lunch: none }
@@ -7,6 +9,17 @@ test "each day gets the hours of its line" {
 }
 
 expect parse("mon 09:00-17:00").half_day_closing == 720
+
+// The lines are in reverse order, and may have comments and either line ending.
+test "any office reads back from the way that it's written" (
+  office: Office,
+  has_comments: Bool,
+  uses_crlf: Bool,
+) {
+  ending = (if has_comments { "\t# mon 09:00-17:00" } else { "" })
+    + if uses_crlf { "\r\n" } else { "\n" }
+  expect parse(samples.text_of(office).lines().reversed().join(ending)) == office
+}
 
 fn problem_in(line: Str) -> Problem? {
   _ = parse("sat 09:00-12:00\nhalf-days 11:00\n{line}") catch e {

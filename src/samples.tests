@@ -15,6 +15,21 @@ pub fn office_of(text: Str) -> Office {
   office.parse(text) catch _ { panic("bad sample office") }
 }
 
+fn clock(time: Int) -> Text { "{(time / 60).zero_pad(2)}:{(time % 60).zero_pad(2)}" }
+
+// The file that gives these hours.
+pub fn text_of(office: Office) -> Text {
+  var text = "half-days {clock(office.half_day_closing)}\n"
+  for day, name in ["mon", "tue", "wed", "thu", "fri", "sat", "sun"] {
+    hours = office.days[day] else continue
+    text.add("{name} {clock(hours.open.from)}-{clock(hours.open.to)}")
+    if hours.lunch is some(lunch) { text.add(" lunch {clock(lunch.from)}-{clock(lunch.to)}") }
+    text.add("\n")
+  }
+
+  text
+}
+
 pub fn at(text: Str) -> Minute { minutes.parse_start(text) else panic("bad sample time") }
 
 pub fn day(date: Str) -> Day { at("{date} 00:00") / per_day }
