@@ -88,7 +88,7 @@ fn print_comparison(calendar: Calendar, options: Compare) -> u8 {
     fail BadInput { message: "the deadlines run past the year 9999" }
   }
 
-  findings.write(line => Console.print(line))
+  findings.print()
   if findings.has_unexplained() { 1 } else { 0 }
 }
 
