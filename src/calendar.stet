@@ -83,6 +83,10 @@ pub fn with_holidays(take week: Week, first: Year = 1, last: Year = 9999) -> Cal
 
 // Returns none for an ordinary day.
 pub fn Calendar.kind_of(self, day: Int) -> Kind? {
+  claim every kind: Kind {
+    (result == kind) == any off in @days_off { off.day == day and off.kind == kind }
+  }
+
   off = try @days_off.get(@days_off.partition_point(earlier => earlier.day < day))
   if off.day == day { off.kind } else { none }
 }

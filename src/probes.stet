@@ -1,13 +1,46 @@
 // Chooses the starts at which the two methods are compared. An edge is an opening or a closing,
 // including those of lunch and of a half day.
 
-import ./calendar { Calendar }
-import ./minutes { Day, Minute, Promise, per_day }
+import ./calendar { Calendar, counts_add_up }
+import ./minutes { Day, Deadline, Minute, Promise, per_day }
 
-const offsets = [-1, 0, 1]
+spec fn opens_at(calendar: Calendar, instant: Int) -> Bool {
+  not calendar.works(instant - 1) and calendar.works(instant)
+}
+
+spec fn closes_at(calendar: Calendar, instant: Int) -> Bool {
+  calendar.works(instant - 1) and not calendar.works(instant)
+}
+
+spec fn is_near_edge(calendar: Calendar, start: Int) -> Bool {
+  any edge in max(start - 1, 1)..=start + 1 {
+    opens_at(calendar, edge) or closes_at(calendar, edge)
+  }
+}
+
+spec fn is_due_near(calendar: Calendar, promise: Promise, start: Int, closing: Int) -> Bool {
+  calendar.works(start)
+    and start < closing
+    and closes_at(calendar, closing)
+    and promise - 1 <= calendar.working_minutes(start, closing) <= promise + 1
+}
+
+// The starts that a comparison mustn't miss.
+pub spec fn is_worth_trying(calendar: Calendar, promise: Promise, start: Minute) -> Bool {
+  is_near_edge(calendar, start)
+    or any closing: Deadline { is_due_near(calendar, promise, start, closing) }
+}
 
 // A holiday keeps its usual edges, since a method that overlooks the holiday goes wrong at those.
 fn edges_on(calendar: Calendar, day: Int) -> List<Int> {
+  claim every edge in day * per_day..(day + 1) * per_day {
+    if day >= 0 and opens_at(calendar, edge) { result.has(edge) }
+  }
+
+  claim every edge in day * per_day + 1..=(day + 1) * per_day {
+    if day >= 0 and closes_at(calendar, edge) { result.has(edge) }
+  }
+
   office = calendar.week.office
   hours = office.days[day % 7] else return []
   var clock_times: List<Int> = [hours.open.from, hours.open.to]
@@ -16,16 +49,62 @@ fn edges_on(calendar: Calendar, day: Int) -> List<Int> {
   clock_times.map(clock_time => day * per_day + clock_time)
 }
 
+fn edges_between(calendar: Calendar, first_day: Int, last_day: Int) -> List<Int> {
+  require first_day >= 0
+  claim every edge in first_day * per_day..(last_day + 1) * per_day {
+    if opens_at(calendar, edge) { result.has(edge) }
+  }
+
+  claim every edge in first_day * per_day + 1..=(last_day + 1) * per_day {
+    if closes_at(calendar, edge) { result.has(edge) }
+  }
+
+  var edges = List<Int>()
+  for day in first_day..last_day + 1 {
+    invariant every edge in first_day * per_day..day * per_day {
+      if opens_at(calendar, edge) { edges.has(edge) }
+    }
+
+    invariant every edge in first_day * per_day + 1..=day * per_day {
+      if closes_at(calendar, edge) { edges.has(edge) }
+    }
+
+    edges.append(edges_on(calendar, day))
+  }
+
+  edges
+}
+
+fn with_neighbors(numbers: [Int]) -> List<Int> {
+  claim every number in numbers {
+    result.has(number - 1) and result.has(number) and result.has(number + 1)
+  }
+
+  numbers.flat_map(number => [number - 1, number, number + 1])
+}
+
 // The minutes of this day that are within a minute of an edge, which may be a neighbor's midnight.
 fn starts_near_edges(calendar: Calendar, day: Day) -> List<Minute> {
+  claim every start in result { start / per_day == day }
+  claim every start in day * per_day..(day + 1) * per_day {
+    if is_near_edge(calendar, start) { result.has(start) }
+  }
+
+  edges = edges_between(calendar, max(day - 1, 0), day + 1)
+  nearby = with_neighbors(edges)
+  prove every start in day * per_day..(day + 1) * per_day {
+    if is_near_edge(calendar, start) { nearby.has(start) }
+  }
+
   var starts = List<Minute>()
-  for edge_day in max(day - 1, 0)..=day + 1 {
-    for edge in edges_on(calendar, edge_day) {
-      for offset in offsets {
-        start = edge + offset
-        if start.floor_div(per_day) == day { starts.push(start) }
+  for index, start in nearby {
+    invariant every done in nearby[..index] {
+      if done.floor_div(per_day) == day {
+        any kept in starts { kept == done }
       }
     }
+
+    if start.floor_div(per_day) == day { starts.push(start) }
   }
 
   starts
@@ -34,20 +113,49 @@ fn starts_near_edges(calendar: Calendar, day: Day) -> List<Minute> {
 // The working minutes of this day whose deadlines are within a working minute of an edge. A
 // rollover only shows at these, which may be far from any edge themselves.
 fn starts_due_near_edges(calendar: Calendar, day: Day, promise: Promise) -> List<Minute> {
+  claim every start in result { start / per_day == day }
+  claim every start: Minute, closing: Deadline {
+    if start / per_day == day and is_due_near(calendar, promise, start, closing) {
+      result.has(start)
+    }
+  }
+
   before = calendar.total_at(day * per_day)
   after = calendar.total_at((day + 1) * per_day)
-  first_due_day = (calendar.reaches(max(before + promise - 1, 1)) - 1) / per_day
-  last_due_day = (calendar.reaches(after + promise) - 1) / per_day
+  first_due = calendar.reaches(max(before + promise - 1, 1))
+  last_due = calendar.reaches(after + promise)
+  edges = edges_between(calendar, (first_due - 1) / per_day, (last_due - 1) / per_day)
+  totals = with_neighbors(edges.map(edge => calendar.total_at(edge) - promise))
+
+  prove every start: Minute, closing: Deadline {
+    if start / per_day == day and is_due_near(calendar, promise, start, closing) {
+      before <= calendar.working_minutes(0, start) < after
+        and totals.has(calendar.working_minutes(0, start))
+    }
+  } by {
+    counts_add_up(calendar, day * per_day, start)
+    counts_add_up(calendar, start + 1, (day + 1) * per_day)
+    counts_add_up(calendar, start, closing)
+    counts_add_up(calendar, closing, first_due - 1)
+    counts_add_up(calendar, last_due, closing - 1)
+    prove if start / per_day == day and is_due_near(calendar, promise, start, closing) {
+      first_due <= closing <= last_due and edges.has(closing)
+    }
+  }
 
   var starts = List<Minute>()
-  for due_day in first_due_day..=last_due_day {
-    for edge in edges_on(calendar, due_day) {
-      total_at_start = calendar.total_at(edge) - promise
-      for offset in offsets {
-        total = total_at_start + offset
-        if before <= total < after { starts.push(calendar.working_minute_after(total)) }
+  for index, total in totals {
+    invariant every start in starts { start / per_day == day }
+    invariant every start: Minute {
+      if start / per_day == day
+          and calendar.works(start)
+          and totals[..index].has(calendar.working_minutes(0, start)) {
+        starts.has(start)
       }
     }
+
+    proof totals_on(calendar, day, total)
+    if before <= total < after { starts.push(calendar.working_minute_after(total)) }
   }
 
   starts
@@ -55,8 +163,39 @@ fn starts_due_near_edges(calendar: Calendar, day: Day, promise: Promise) -> List
 
 // The starts to try on this day, in order and with no repeats.
 pub fn starts_on(calendar: Calendar, day: Day, promise: Promise) -> List<Minute> {
+  claim every start in result { start / per_day == day }
+  claim every i in 1..result.size { result[i - 1] < result[i] }
+  claim every start: Minute {
+    if start / per_day == day and is_worth_trying(calendar, promise, start) { result.has(start) }
+  }
+
   var starts = starts_near_edges(calendar, day) + starts_due_near_edges(calendar, day, promise)
   starts.sort()
   starts.dedup()
   starts
+}
+
+// A day's working minutes are those whose totals are between its midnights', and no two share one.
+proof fn totals_on(calendar: Calendar, day: Day, total: Int) {
+  claim every minute: Int {
+    if calendar.works(minute) and minute >= 0 and calendar.working_minutes(0, minute) == total {
+      (minute / per_day == day)
+        == (calendar.working_minutes(0, day * per_day)
+          <= total
+          < calendar.working_minutes(0, (day + 1) * per_day))
+    }
+  } by {
+    counts_add_up(calendar, day * per_day, minute)
+    counts_add_up(calendar, minute + 1, day * per_day)
+    counts_add_up(calendar, (day + 1) * per_day, minute)
+    counts_add_up(calendar, minute + 1, (day + 1) * per_day)
+  }
+
+  claim every minute: Size, other: Size {
+    if calendar.works(minute) and minute < other {
+      calendar.working_minutes(0, minute) < calendar.working_minutes(0, other)
+    }
+  } by {
+    counts_add_up(calendar, minute + 1, other)
+  }
 }
