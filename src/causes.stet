@@ -64,7 +64,7 @@ pub fn cause_of(calendar: Calendar, promise: Promise, answers: Answers) -> Cause
 }
 
 // The new deadline is when the office shuts, and the old one is when it next opens.
-spec fn is_rollover(calendar: Calendar, answers: Answers) -> Bool {
+pub spec fn is_rollover(calendar: Calendar, answers: Answers) -> Bool {
   opening = answers.old_due else return false
   answers.new_due < opening
     and calendar.working_minutes(answers.new_due, opening) == 0

@@ -1,32 +1,133 @@
 // Runs both methods from each start that's worth trying.
 
-import ./calendar { Calendar }
+import ./calendar { Calendar, counts_add_up }
 import ./causes { Answers }
-import ./findings { Findings }
-import ./legacy
-import ./minutes { Day, Promise, end_of_calendar, per_day }
+import ./findings { Findings, Outcome }
+import ./legacy { OldCounter }
+import ./minutes { Day, Minute, Promise, end_of_calendar, per_day }
 import ./probes
 
 pub data Request { first_day: Day, last_day: Day, promise: Promise, lists_all: Bool }
 
 pub data PastCalendar {}
 
+// The new deadline is right, a cause is given exactly when the old one differs, and only the
+// rollover is called deliberate.
+spec fn is_judged_rightly(calendar: Calendar, promise: Promise, outcome: Outcome) -> Bool {
+  answers = outcome.answers
+  calendar.working_minutes(answers.start, answers.new_due) == promise
+    and calendar.works(answers.new_due - 1)
+    and (outcome.cause is none) == (answers.old_due == answers.new_due)
+    and (outcome.cause is some(cause) and cause.is_deliberate)
+      == causes.is_rollover(calendar, answers)
+}
+
+// Each answer that the old counter has given has its own outcome.
+spec fn has_every_answer(calendar: Calendar, promise: Promise, outcomes: [Outcome]) -> Bool {
+  calls = OldCounter.add_working_minutes.calls
+  calls.size == outcomes.size and every i, outcome in outcomes {
+    legacy.is_asked(
+      calls[i],
+      calendar.week.office,
+      outcome.answers.start,
+      promise,
+      outcome.answers.old_due,
+    ) and is_judged_rightly(calendar, promise, outcome)
+  }
+}
+
+// The starts are between these instants, none is repeated, and none that's worth trying is missed.
+spec fn covers(
+  calendar: Calendar,
+  promise: Promise,
+  outcomes: [Outcome],
+  from: Int,
+  to: Int,
+) -> Bool {
+  (every outcome in outcomes { from <= outcome.answers.start < to })
+    and (every i in 1..outcomes.size { outcomes[i - 1].answers.start < outcomes[i].answers.start })
+    and every start: Minute {
+      if from <= start < to and probes.is_worth_trying(calendar, promise, start) {
+        any outcome in outcomes { outcome.answers.start == start }
+      }
+    }
+}
+
+pub spec fn is_complete(calendar: Calendar, request: Request, findings: Findings) -> Bool {
+  from = request.first_day * per_day
+  to = (request.last_day + 1) * per_day
+  findings.lists_all == request.lists_all
+    and has_every_answer(calendar, request.promise, findings.outcomes)
+    and covers(calendar, request.promise, findings.outcomes, from, to)
+}
+
+// From the request's last minute, the promise would use up all the working time that's left.
+pub spec fn runs_past_calendar(calendar: Calendar, request: Request) -> Bool {
+  last_start = (request.last_day + 1) * per_day - 1
+  calendar.working_minutes(last_start, end_of_calendar) <= request.promise
+}
+
 pub fn run(calendar: Calendar, request: Request) -> Findings {
+  claim if succeeds { is_complete(calendar, request, result) }
+  claim fails == runs_past_calendar(calendar, request)
+
   promise = request.promise
 
   // The last start's deadline has to fit in the calendar, even after it has rolled over.
-  last_total = calendar.total_at((request.last_day + 1) * per_day - 1) + promise
-  if calendar.working_minute_after(last_total) >= end_of_calendar { fail PastCalendar {} }
+  last_start = (request.last_day + 1) * per_day - 1
+  rolled_over = calendar.working_minute_after(calendar.total_at(last_start) + promise)
+  proof counts_add_up(calendar, last_start, end_of_calendar)
+  proof counts_add_up(calendar, rolled_over + 1, end_of_calendar)
+  proof counts_add_up(calendar, end_of_calendar, rolled_over)
+  if rolled_over >= end_of_calendar { fail PastCalendar {} }
 
   var findings = Findings.new(request.lists_all)
-  for day in request.first_day..=request.last_day {
-    for start in probes.starts_on(calendar, day, promise) {
+  spec from = request.first_day * per_day
+  for day in request.first_day..request.last_day + 1 {
+    invariant findings.lists_all == request.lists_all
+    invariant has_every_answer(calendar, promise, findings.outcomes)
+    invariant covers(calendar, promise, findings.outcomes, from, day * per_day)
+
+    spec midnight = (day + 1) * per_day
+    starts = probes.starts_on(calendar, day, promise)
+    for index, start in starts {
+      invariant findings.lists_all == request.lists_all
+      invariant has_every_answer(calendar, promise, findings.outcomes)
+      invariant covers(calendar, promise, findings.outcomes, from, starts.get(index) else midnight)
+
+      spec earlier = findings.outcomes
       new_due = calendar.deadline(start, promise) else panic("a later start's deadline fits")
       old_due = legacy.deadline(calendar.week.office, start, promise)
       answers = Answers { start, old_due, new_due }
-      findings.add(answers, causes.cause_of(calendar, promise, answers))
+      cause = causes.cause_of(calendar, promise, answers)
+      findings.add(answers, cause)
+      proof one_more_start(
+        calendar,
+        promise,
+        earlier,
+        Outcome { answers, cause },
+        from,
+        starts.get(index + 1) else midnight,
+      )
     }
   }
 
   findings
+}
+
+proof fn one_more_start(
+  calendar: Calendar,
+  promise: Promise,
+  earlier: [Outcome],
+  outcome: Outcome,
+  from: Int,
+  next: Int,
+) {
+  require from <= outcome.answers.start < next
+  require covers(calendar, promise, earlier, from, outcome.answers.start)
+  require every start: Minute {
+    if outcome.answers.start < start < next { not probes.is_worth_trying(calendar, promise, start) }
+  }
+
+  claim covers(calendar, promise, earlier + [outcome], from, next)
 }

@@ -24,8 +24,35 @@ pub port OldCounter {
   add_working_minutes(office: Office, start: Stamp, promise: Promise) readonly -> Stamp?
 }
 
+spec fn is_stamp_of(stamp: Stamp, minute: Minute) -> Bool {
+  stamp.date == minutes.date_of(minute / per_day) and stamp.minute == minute % per_day
+}
+
+// This call asked the old counter about this start, and `due` is what it said.
+pub spec fn is_asked(
+  call: CallOf<OldCounter.add_working_minutes>,
+  office: Office,
+  start: Minute,
+  promise: Promise,
+  due: Minute?,
+) -> Bool {
+  answer = call.result else return false
+  is_passed_on = match due {
+    some(minute) => answer is some(stamp) and is_stamp_of(stamp, minute)
+    none => not (answer is some(stamp) and stamp.date.year > 0)
+  }
+
+  call.args.office == office
+    and call.args.promise == promise
+    and is_stamp_of(call.args.start, start)
+    and is_passed_on
+}
+
 // The old counter's deadline. Returns none if it has none inside the calendar.
 pub fn deadline(office: Office, start: Minute, promise: Promise) -> Minute? {
+  claim OldCounter.add_working_minutes.calls.size == 1
+  claim is_asked(OldCounter.add_working_minutes.calls[0], office, start, promise, result)
+
   stamp = Stamp { date: minutes.date_of(start / per_day), minute: start % per_day }
   due = try OldCounter.add_working_minutes(office, stamp, promise)
   day = try minutes.day_of(due.date)
