@@ -7,6 +7,7 @@ import time { Date }
 import ./calendar { Calendar }
 import ./comparison
 import ./due
+import ./findings { printed_lines }
 import ./legacy { Holidays }
 import ./minutes { Day, Promise }
 import ./office
@@ -14,6 +15,9 @@ import ./week { Week }
 
 // No command works out a deadline by any other calendar.
 claim before Calendar.deadline(calendar, _, _) { has_all_holidays(calendar) }
+
+// Apart from its help, it prints nothing but deadlines and the comparison's report.
+claim never uses Stdout except [cli.read, cli.report, due.print_deadlines, print_comparison]
 
 // Works out when replies are due, in an office's working hours.
 type Command =
@@ -47,6 +51,8 @@ PromiseOption is Shown {
 PromiseOption is FromText {
   misfit = "must be a minute or more, written like 8h, 7h30m or 45m"
   fn read(text: Str) -> PromiseOption? {
+    claim result?.promise == minutes.parse_promise(text)
+
     PromiseOption { promise: try minutes.parse_promise(text) }
   }
 }
@@ -60,8 +66,17 @@ spec fn has_all_holidays(calendar: Calendar) -> Bool {
   }
 }
 
+spec fn has_hours_from(file: cli.File, calendar: Calendar) -> Bool {
+  any io.read_text(path, _) returned text {
+    path == file.path() and office.is_as_written(text.lines(), calendar.week.office)
+  }
+}
+
 fn read_calendar(file: cli.File) -> Calendar {
-  claim if succeeds { has_all_holidays(result) }
+  claim if succeeds { has_hours_from(file, result) and has_all_holidays(result) }
+  claim if fails {
+    io.read_text failed _ or office.parse failed _ or Week.of returned none
+  }
 
   hours = office.parse(io.read_text(file.path())) catch office.InvalidLine(e) {
     fail BadInput { message: "{file.text()}: line {e.line_number}: {e.problem.message}" }
@@ -75,8 +90,30 @@ fn day_of(date: Date) -> Day {
   minutes.day_of(date) else fail BadInput { message: "{date} is before the year 1" }
 }
 
+spec fn asks_for(options: Compare, request: comparison.Request) -> Bool {
+  minutes.date_of(request.first_day) == options.from
+    and minutes.date_of(request.last_day) == options.to
+    and request.promise == options.within.promise
+    and request.lists_all == options.all
+}
+
 // Returns the exit code, which is 1 if a disagreement has no known cause.
 fn print_comparison(calendar: Calendar, options: Compare) -> u8 {
+  claim if succeeds {
+    any comparison.run(_, request) returned found {
+      asks_for(options, request)
+        and comparison.is_complete(calendar, request, found)
+        and printed_lines() == found.report()
+        and result == if found.has_unexplained() { 1 } else { 0 }
+    }
+  }
+
+  claim if fails {
+    options.from.year == 0 or any comparison.run(_, request) failed _ {
+      asks_for(options, request) and comparison.runs_past_calendar(calendar, request)
+    }
+  }
+
   request = comparison.Request {
     first_day: day_of(options.from),
     last_day: day_of(options.to),
@@ -84,19 +121,46 @@ fn print_comparison(calendar: Calendar, options: Compare) -> u8 {
     lists_all: options.all,
   }
 
-  findings = comparison.run(calendar, request) catch comparison.PastCalendar(_) {
+  found = comparison.run(calendar, request) catch comparison.PastCalendar(_) {
     fail BadInput { message: "the deadlines run past the year 9999" }
   }
 
-  findings.print()
-  if findings.has_unexplained() { 1 } else { 0 }
+  found.print()
+  if found.has_unexplained() { 1 } else { 0 }
 }
 
 fn run(command: Command) -> u8 {
+  // Each command gets the office and the options that were named, and runs once.
+  claim before due.print_deadlines(calendar, _, promise) {
+    command is :due(office_file, starts, options)
+      and has_hours_from(office_file, calendar)
+      and has_all_holidays(calendar)
+      and promise == options.within.promise
+      and last io.reader_or_stdin(path) returned _
+      and path == starts?.path()
+  }
+
+  claim before print_comparison(calendar, passed) {
+    command is :compare(office_file, options)
+      and has_hours_from(office_file, calendar)
+      and has_all_holidays(calendar)
+      and passed == options
+  }
+
+  claim due.print_deadlines.calls.size + print_comparison.calls.size <= 1
+  claim if succeeds {
+    (due.print_deadlines returned _ and result == 0)
+      or last print_comparison returned code and result == code
+  }
+
   match command {
     :due(office_file, starts, options) => {
       calendar = read_calendar(office_file)
-      due.print_deadlines(calendar, io.reader_or_stdin(starts?.path()), options.within.promise)
+      input = io.reader_or_stdin(starts?.path())
+      due.print_deadlines(calendar, input, options.within.promise) catch due.RefusedLine(line) {
+        fail BadInput { message: "line {line.line_number}: {line.problem.message}" }
+      }
+
       0
     }
     :compare(office_file, options) => print_comparison(read_calendar(office_file), options)
@@ -104,14 +168,18 @@ fn run(command: Command) -> u8 {
 }
 
 fn main() -> u8 {
+  claim before run(command) {
+    last cli.read<Command>(_, _, _, _, _) returned given and command == given
+  }
+
+  claim every run(_) returned code { result == code }
+  claim if run failed _ { result == 2 }
+  claim run.calls.size == if cli.read<Command> returned _ { 1 } else { 0 }
+
   command = cli.read<Command>("deadlines") catch e { return cli.report(e) }
   run(command) catch e {
     match e {
       BadInput(bad) => io.report(2, "deadlines: {system.unquoted_line(bad.message)}")
-      due.RefusedLine(line) => io.report(
-        2,
-        "deadlines: {system.unquoted_line("line {line.line_number}: {line.problem.message}")}",
-      )
       io.Error(reason) => io.report(2, "deadlines: {reason}")
     }
   }
