@@ -198,7 +198,7 @@ spec fn minutes_lost(office: Office, off: DayOff) -> Int {
   usual_total(office, off.ends()) - usual_total(office, off.shuts(office))
 }
 
-proof fn usual_total_grows(office: Office, from: Int, to: Int) {
+pub proof fn usual_total_grows(office: Office, from: Int, to: Int) {
   claim if from <= to { usual_total(office, from) <= usual_total(office, to) }
 }
 

@@ -1,8 +1,9 @@
 // Says why the old counter's deadline differs from the new one. A cause is only given if it
 // predicts the old deadline to the minute, so a fault can't hide behind one that's known.
 
-import ./calendar { Calendar, counts_add_up }
+import ./calendar { Calendar, DayOff, counts_add_up, usual_total_grows }
 import ./minutes { Deadline, Minute, Promise, per_day }
+import ./week { usual_total, usually_works }
 
 pub table Cause     | is_deliberate: Bool | title: Str {
   closing_rollover  | true                | "a deadline at closing time no longer rolls over"
@@ -24,11 +25,22 @@ fn rollover_cause(calendar: Calendar, closing: Deadline, opening: Minute) -> Cau
 
 // The deadline, after any rollover, if the rest of the start's day had its usual hours.
 fn due_if_first_day_is_ordinary(calendar: Calendar, start: Minute, promise: Promise) -> Int {
+  claim is_counted_with_fault(calendar, start, promise, result)
+
   week = calendar.week
   midnight = (start / per_day + 1) * per_day
   first_day = week.total_at(midnight) - week.total_at(start)
-  if promise < first_day { return week.reaches(week.total_at(start) + promise + 1) - 1 }
-  calendar.working_minute_after(calendar.total_at(midnight) + promise - first_day)
+  due = if promise < first_day {
+    week.reaches(week.total_at(start) + promise + 1) - 1
+  } else {
+    calendar.working_minute_after(calendar.total_at(midnight) + promise - first_day)
+  }
+
+  // It's before midnight exactly when the first day is enough.
+  proof usual_total_grows(week.office, midnight, due)
+  proof counts_add_up(calendar, due + 1, midnight)
+  proof counts_add_up(calendar, midnight, due)
+  due
 }
 
 // Returns none if the two agree.
@@ -42,6 +54,8 @@ pub fn cause_of(calendar: Calendar, promise: Promise, answers: Answers) -> Cause
   claim if result is some(cause) and cause.is_deliberate {
     answers.old_due is some(due) and calendar.working_minutes(answers.start, due) == promise
   }
+
+  claim if result is some(cause) { fits(calendar, promise, answers, cause) }
 
   Answers { start, old_due, new_due } = answers
   old_minute = old_due else return :unexplained
@@ -69,4 +83,38 @@ pub spec fn is_rollover(calendar: Calendar, answers: Answers) -> Bool {
   answers.new_due < opening
     and calendar.working_minutes(answers.new_due, opening) == 0
     and calendar.works(opening)
+}
+
+// If the start's day had its usual hours, `due` would be the first working minute after the
+// promise.
+spec fn is_counted_with_fault(
+  calendar: Calendar,
+  start: Minute,
+  promise: Promise,
+  due: Int,
+) -> Bool {
+  office = calendar.week.office
+  midnight = (start / per_day + 1) * per_day
+  first_day = usual_total(office, min(due, midnight)) - usual_total(office, start)
+  is_open = if due < midnight { usually_works(office, due) } else { calendar.works(due) }
+  is_open and first_day + calendar.working_minutes(midnight, due) == promise
+}
+
+// What has to be true of a disagreement for it to be put down to this cause.
+pub spec fn fits(calendar: Calendar, promise: Promise, answers: Answers, cause: Cause) -> Bool {
+  old_due = answers.old_due else return cause is :unexplained
+  start_day = answers.start / per_day
+  due_day = (answers.new_due - 1) / per_day
+  reopens_that_day = old_due / per_day == due_day
+  is_half_day = calendar.days_off.has(DayOff { day: due_day, kind: :half_day })
+  is_faulty = is_counted_with_fault(calendar, answers.start, promise, old_due)
+  match cause {
+    :closing_rollover => not reopens_that_day and not is_half_day
+    :half_day_rollover => not reopens_that_day and is_half_day
+    :lunch_rollover => reopens_that_day
+    :holiday_start => is_faulty and calendar.days_off.has(DayOff { day: start_day, kind: :holiday })
+    :half_day_start =>
+      is_faulty and calendar.days_off.has(DayOff { day: start_day, kind: :half_day })
+    :unexplained => true
+  }
 }

@@ -11,8 +11,8 @@ pub data Request { first_day: Day, last_day: Day, promise: Promise, lists_all: B
 
 pub data PastCalendar {}
 
-// The new deadline is right, a cause is given exactly when the old one differs, and only the
-// rollover is called deliberate.
+// The new deadline is right, a cause that fits is given exactly when the old one differs, and only
+// the rollover is called deliberate.
 spec fn is_judged_rightly(calendar: Calendar, promise: Promise, outcome: Outcome) -> Bool {
   answers = outcome.answers
   calendar.working_minutes(answers.start, answers.new_due) == promise
@@ -20,6 +20,7 @@ spec fn is_judged_rightly(calendar: Calendar, promise: Promise, outcome: Outcome
     and (outcome.cause is none) == (answers.old_due == answers.new_due)
     and (outcome.cause is some(cause) and cause.is_deliberate)
       == causes.is_rollover(calendar, answers)
+    and if outcome.cause is some(named) { causes.fits(calendar, promise, answers, named) }
 }
 
 // Each answer that the old counter has given has its own outcome.
