@@ -45,3 +45,19 @@ test "the day that it starts on is counted as an ordinary day" {
   expect old_deadline("2027-01-01 09:00", 60) == "fri 2027-01-01 10:00"
   expect old_deadline("2027-12-24 14:00", 60) == "fri 2027-12-24 15:00"
 }
+
+// From the last minute of the day before, 12 hours of work end at 11:59 on any day that's worked,
+// and a minute more ends at noon unless it's a half day.
+test "the old counter keeps the holidays and half days of every year" {
+  always_open = office_of("mon-sun 00:00-24:00")
+  for year in 1..=9999 {
+    for off in plain_holidays(year) {
+      day = minutes.day_of(off.date) else panic("it's in the year 0")
+      if day == 0 { continue }
+      midnight = day * per_day
+      works_morning = deadline(always_open, midnight - 1, 720) == midnight + 719
+      expect works_morning == (off.kind is :half_day)
+      expect deadline(always_open, midnight - 1, 721) != midnight + 720
+    }
+  }
+}
