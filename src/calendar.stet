@@ -182,10 +182,7 @@ pub proof fn deadline_stays_at_closing(
   claim calendar.deadline(start, promise) == closing
 
   counts_add_up(calendar, start, closing)
-  if calendar.deadline(start, promise) is some(due) {
-    counts_add_up(calendar, due, closing - 1)
-    counts_add_up(calendar, closing, due - 1)
-  }
+  if calendar.deadline(start, promise) is some(due) { counts_add_up(calendar, due, closing - 1) }
 }
 
 pub proof fn nothing_falls_due_on_a_holiday(calendar: Calendar, start: Minute, promise: Promise) {

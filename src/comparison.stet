@@ -85,14 +85,13 @@ pub fn run(calendar: Calendar, request: Request) -> Findings {
   var findings = Findings.new(request.lists_all)
   spec from = request.first_day * per_day
   for day in request.first_day..request.last_day + 1 {
-    invariant findings.lists_all == request.lists_all
+    // The earlier days are done, and nothing that was found on them has been lost.
     invariant has_every_answer(calendar, promise, findings.outcomes)
     invariant covers(calendar, promise, findings.outcomes, from, day * per_day)
 
     spec midnight = (day + 1) * per_day
     starts = probes.starts_on(calendar, day, promise)
     for index, start in starts {
-      invariant findings.lists_all == request.lists_all
       invariant has_every_answer(calendar, promise, findings.outcomes)
       invariant covers(calendar, promise, findings.outcomes, from, starts.get(index) else midnight)
 
@@ -116,6 +115,7 @@ pub fn run(calendar: Calendar, request: Request) -> Findings {
   findings
 }
 
+// Comparing one more start covers all the time up to the next that's worth trying.
 proof fn one_more_start(
   calendar: Calendar,
   promise: Promise,

@@ -35,8 +35,6 @@ pub fn day_of(date: Date) -> Day? {
   claim (result is none) == (date.year == 0)
   claim if result is some(day) { date_of(day) == date }
 
-  proof time.epoch_day_round_trip(date)
-  proof time.epoch_day_is_monotonic(date, Date { year: 1, month: 1, day: 1 })
   Day.of(date.day_number() + days_before_1970)
 }
 
@@ -44,7 +42,6 @@ pub fn date_of(day: Day) -> Date {
   claim time.epoch_day(result) == time.epoch_day(Date { year: 1, month: 1, day: 1 }) + day
   claim result.weekday() == day % 7 + 1
 
-  proof time.date_round_trip_from_day(day - days_before_1970)
   Date.from_day_number(day - days_before_1970)
 }
 
@@ -148,11 +145,8 @@ pub proof fn no_two_deadlines_are_printed_alike(first: Deadline, second: Deadlin
   claim if format_deadline(first) == format_deadline(second) { first == second }
 
   spec (day, other_day) = ((first - 1) / per_day, (second - 1) / per_day)
-  time.date_texts_sort_by_date(date_of(day), date_of(other_day))
   time.date_text_round_trip(date_of(day), [])
   time.date_text_round_trip(date_of(other_day), [])
-  prove format_deadline(first)[4..14] == time.date_text(date_of(day))
-  prove format_deadline(second)[4..14] == time.date_text(date_of(other_day))
   prove format_deadline(first)[15..] == clock_text((first - 1) % per_day + 1)
   prove format_deadline(second)[15..] == clock_text((second - 1) % per_day + 1)
 }

@@ -198,6 +198,7 @@ pub fn parse(text: Str) -> Office {
         }
 
         if days[day] is not none {
+          // An earlier line gave this day its hours, so the two lines clash.
           prove gives_hours(line, day, hours)
           prove is_about_day(line, day)
           prove earlier_days[day] is some(given)
@@ -211,9 +212,7 @@ pub fn parse(text: Str) -> Office {
       }
       :half_days(closing) => {
         if half_day_closing is not none {
-          prove is_about_half_days(line)
           prove any done in lines[..index] { is_about_half_days(done) }
-          prove any done in lines[..index] { clash(done, line) }
           fail InvalidLine { line_number, problem: :repeated_half_days }
         }
 

@@ -60,17 +60,7 @@ fn edges_between(calendar: Calendar, first_day: Int, last_day: Int) -> List<Int>
   }
 
   var edges = List<Int>()
-  for day in first_day..last_day + 1 {
-    invariant every edge in first_day * per_day..day * per_day {
-      if opens_at(calendar, edge) { edges.has(edge) }
-    }
-
-    invariant every edge in first_day * per_day + 1..=day * per_day {
-      if closes_at(calendar, edge) { edges.has(edge) }
-    }
-
-    edges.append(edges_on(calendar, day))
-  }
+  for day in first_day..last_day + 1 { edges.append(edges_on(calendar, day)) }
 
   edges
 }
@@ -97,13 +87,7 @@ fn starts_near_edges(calendar: Calendar, day: Day) -> List<Minute> {
   }
 
   var starts = List<Minute>()
-  for index, start in nearby {
-    invariant every done in nearby[..index] {
-      if done.floor_div(per_day) == day {
-        any kept in starts { kept == done }
-      }
-    }
-
+  for start in nearby {
     if start.floor_div(per_day) == day { starts.push(start) }
   }
 
@@ -127,6 +111,7 @@ fn starts_due_near_edges(calendar: Calendar, day: Day, promise: Promise) -> List
   edges = edges_between(calendar, (first_due - 1) / per_day, (last_due - 1) / per_day)
   totals = with_neighbors(edges.map(edge => calendar.total_at(edge) - promise))
 
+  // Such a start's closing is one of those edges, so the start's total is one of those totals.
   prove every start: Minute, closing: Deadline {
     if start / per_day == day and is_due_near(calendar, promise, start, closing) {
       before <= calendar.working_minutes(0, start) < after
@@ -145,7 +130,6 @@ fn starts_due_near_edges(calendar: Calendar, day: Day, promise: Promise) -> List
 
   var starts = List<Minute>()
   for index, total in totals {
-    invariant every start in starts { start / per_day == day }
     invariant every start: Minute {
       if start / per_day == day
           and calendar.works(start)
@@ -185,17 +169,12 @@ proof fn totals_on(calendar: Calendar, day: Day, total: Int) {
           < calendar.working_minutes(0, (day + 1) * per_day))
     }
   } by {
-    counts_add_up(calendar, day * per_day, minute)
     counts_add_up(calendar, minute + 1, day * per_day)
-    counts_add_up(calendar, (day + 1) * per_day, minute)
-    counts_add_up(calendar, minute + 1, (day + 1) * per_day)
   }
 
   claim every minute: Size, other: Size {
     if calendar.works(minute) and minute < other {
       calendar.working_minutes(0, minute) < calendar.working_minutes(0, other)
     }
-  } by {
-    counts_add_up(calendar, minute + 1, other)
   }
 }
