@@ -12,6 +12,8 @@
 4. Nothing falls due on a holiday, or while the office has been shut.
 5. The old module's routine decides which days are holidays, for both methods.
 6. Every disagreement that the comparison meets is reported, and only the old rollover is ever passed as a deliberate change.
+7. `due` answers or refuses every line that isn't blank, and the deadline that it prints is mine.
+8. The office's hours are the ones in its file.
 
 ## Other rules
 - Times are on the office's own clock. There are no time zones, and every day has 24 hours.
@@ -21,7 +23,7 @@
 - A start is a time from 00:00 to 23:59, and may have a T after its date. A deadline at midnight is printed as 24:00 of the day that ends.
 - A day has one opening and at most one lunch, and closes by 24:00. An office that never opens is refused.
 - A half day never opens the office for longer than usual, and is a day off if it closes before the usual opening.
-- `due` skips blank lines. It stops at the first line that it can't answer, after printing the earlier ones.
+- `due` skips lines that are empty or only ASCII whitespace, and ignores that around a start. It stops at the first line that it can't answer, after printing the earlier ones.
 - `compare` counts only the starts that it tries. The starts in the middle of a night or a holiday aren't tried, and may disagree for the same causes.
 - An old fault is reported, but doesn't change the exit code. A start that meets both the fault and a rollover is listed under the fault.
-- In the office's file, `#` begins a comment.
+- In the office's file, `#` begins a comment. Giving a day's hours or the half days' closing twice is refused, even if they're the same.

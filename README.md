@@ -48,15 +48,41 @@ A year's comparison of a four-hour promise takes a tenth of a second. It takes l
 
 ## What's proved
 These hold for any hours, any list of holidays and half days, and any start and promise. Working minutes are defined by counting them one at a time.
+
+**Deadlines**
 - The working minutes between a start and its deadline equal the minutes promised.
 - A later start never gets an earlier deadline.
 - If the promised minutes run out just as the office shuts, that instant is the deadline.
 - The minute before a deadline is a working minute, so it's never in a break or a holiday.
 - Once the running totals are built, working out a deadline never crashes, and gives none only if the year 9999 ends first.
-- Whatever the old counter answers, that answer is given a cause exactly when it differs from the new one. It's called a deliberate change exactly when the office shuts at the new deadline and next opens at the old one.
+
+**What's read**
+- Both commands use exactly the holidays and half days that the old routine lists for the years 1 to 9999.
+- They use the hours that the named file gives, and no others. No line of it is ignored, apart from blanks and comments. A line is only refused if it's malformed, or gives a day's hours or the half days' closing a second time.
+- A start or a promise is accepted exactly when it's in range and written as described above, and it's read as the time that it spells. A start may have a T in place of its space.
+
+**`due`**
+- Each line that isn't blank gets one line of output, in order, with its start and the deadline described above. Nothing else goes to standard output.
+- It only stops early if the input can't be read, or at the first line that isn't a start or has no deadline before the year 9999 ends. It then exits with 2.
+- A printed time has the right weekday, date and time of day, with a deadline at midnight as 24:00. No two deadlines are printed alike.
+
+**`compare`**
+- On the days asked for, it tries every start within a minute of when the office really opens or shuts, and every working minute that falls due within a working minute of that. No start is tried twice.
+- The old counter is asked once about each start, with the same hours and promise. Whatever it answers is given a cause exactly when it differs from the new deadline.
+- A disagreement is called a deliberate change exactly when the office shuts at the new deadline and next opens at the old one. It's a lunch rollover if that's on the same day, and otherwise a half day's if the day is one.
+- It's only called an old fault if the start is on that kind of day, and working that day's usual hours gives the old deadline to the minute.
+- The report counts every disagreement under its cause, and lists the first three of each, or all of them with `--all`. The exit code is 1 if any is unexplained, and otherwise 0.
+- Days that are in order are only refused if they begin before the year 1, or if a start in their last minute would fall due or roll over past the year 9999.
+
+The proofs begin with what Stet's library returns for the command line, the office's file and each line of input, and with what the C module answers. They end at the lines that are handed to the library to print. Apart from working out a deadline, they're about runs that don't crash.
 
 ## What's only tested
-- The C module, and passing its answers on. Its holidays are compared with a second version of the rules for all 9,999 years. That they're real dates, in order, is checked at run time.
-- Reading the hours, starts and promises, and printing times, including midnight as 24:00.
-- Choosing the starts to compare, and counting and listing the disagreements.
-- Telling the three rollovers apart, and telling the old counter's faults from what's unexplained.
+- The C module, and the C that passes values to it and back. For all 9,999 years, a second version of the holiday rules is compared with the routine's list, with the days that the old counter skips, and with the length of the working year that `due` finds.
+- That the old counter's known fault is always recognized, and never left as unexplained.
+- That `compare` also tries the usual opening and closing times of a holiday.
+- That giving the same hours twice is refused. Giving a day two different sets of hours is proved to be.
+- The names of the options, splitting the input into lines, and the wording of error messages.
+
+## What's checked at run time
+- That the C module's answers are real dates and times, and that its holidays are in order and none is in the year 0. The program crashes if they aren't.
+- That each start which `compare` tries has a deadline, once the last one is known to.
