@@ -87,14 +87,12 @@ pub fn run(calendar: Calendar, request: Request) -> Findings {
   for day in request.first_day..request.last_day + 1 {
     // The earlier days are done, and nothing that was found on them has been lost.
     invariant has_every_answer(calendar, promise, findings.outcomes)
-    invariant findings.lists_all == request.lists_all  // The prover is slow to find this by itself.
     invariant covers(calendar, promise, findings.outcomes, from, day * per_day)
 
     spec midnight = (day + 1) * per_day
     starts = probes.starts_on(calendar, day, promise)
     for index, start in starts {
       invariant has_every_answer(calendar, promise, findings.outcomes)
-      invariant findings.lists_all == request.lists_all  // As above.
       invariant covers(calendar, promise, findings.outcomes, from, starts.get(index) else midnight)
 
       spec earlier = findings.outcomes
@@ -102,6 +100,9 @@ pub fn run(calendar: Calendar, request: Request) -> Findings {
       old_due = legacy.deadline(calendar.week.office, start, promise)
       answers = Answers { start, old_due, new_due }
       cause = causes.cause_of(calendar, promise, answers)
+
+      // Settling this outcome by itself keeps the proof quick.
+      prove is_judged_rightly(calendar, promise, Outcome { answers, cause })
       findings.add(answers, cause)
       proof one_more_start(
         calendar,
