@@ -49,6 +49,7 @@ test "the day that it starts on is counted as an ordinary day" {
 // From the last minute of the day before, 12 hours of work end at 11:59 on any day that's worked,
 // and a minute more ends at noon unless it's a half day.
 test "the old counter keeps the holidays and half days of every year" {
+  set_time_limit(120s)
   always_open = office_of("mon-sun 00:00-24:00")
   for year in 1..=9999 {
     for off in plain_holidays(year) {

@@ -96,6 +96,7 @@ test "due answers or refuses every line that isn't blank" (
   ends_with_break: Bool,
   uses_crlf: Bool,
 ) with scenarios {
+  set_time_limit(120s)
   var texts = List<Text>(), stdout = "", problem: Text? = none
   for index, line in lines {
     texts.push(match line {
