@@ -79,7 +79,6 @@ pub fn run(calendar: Calendar, request: Request) -> Findings {
   rolled_over = calendar.working_minute_after(calendar.total_at(last_start) + promise)
   proof counts_add_up(calendar, last_start, end_of_calendar)
   proof counts_add_up(calendar, rolled_over + 1, end_of_calendar)
-  proof counts_add_up(calendar, end_of_calendar, rolled_over)
   if rolled_over >= end_of_calendar { fail PastCalendar {} }
 
   var findings = Findings.new(request.lists_all)
