@@ -141,6 +141,15 @@ test "a bad office or promise is refused" with scenarios {
   })
 }
 
+// An editor shows two lines here, so Saturday's hours mustn't be taken for part of the comment.
+test "an office's file whose lines end with CR alone is refused" with scenarios {
+  with_tool(() => {
+    write_file("mac", "mon-fri 09:00-17:00 # weekdays\rsat 09:00-12:00\r")
+    expect run_command("due mac --within 1h", input: "2027-01-08 16:30")
+      == refusal("mac: line 1: lines have to end with LF or CR LF, and no other line break")
+  })
+}
+
 test "compare groups the disagreements by cause" with scenarios {
   stdout = """
     Compared 27 starts. The methods disagree at 13.
