@@ -21,6 +21,36 @@ test "any office reads back from the way that it's written" (
   expect parse(samples.text_of(office).lines().reversed().join(ending)) == office
 }
 
+// Every line ending that Unicode has. An editor may begin a new line at any of them.
+table Ending          | text: Str  | is_usual: Bool {
+  lf                  | "\n"       | true
+  crlf                | "\r\n"     | true
+  cr                  | "\r"       | false
+  vertical_tab        | "\u{b}"    | false
+  form_feed           | "\u{c}"    | false
+  next_line           | "\u{85}"   | false
+  line_separator      | "\u{2028}" | false
+  paragraph_separator | "\u{2029}" | false
+}
+
+test "however its lines end, an office is read whole or refused where they're run together" (
+  office: Office,
+  endings: [Ending; 8],
+  has_comment: [Bool; 8],
+) {
+  var text = "# Our hours", refused_line: Int? = none
+  for index, line in samples.text_of(office).lines() {
+    ending = endings[index]
+    text.add(ending.text + line + if has_comment[index] { " # café…" } else { "" })
+    if refused_line is none and not ending.is_usual { refused_line = index + 1 }
+  }
+
+  match refused_line {
+    some(number) => expect parse(text) fails InvalidLine { line_number: (number), .. }
+    none => expect parse(text) == office
+  }
+}
+
 fn problem_in(line: Str) -> Problem? {
   _ = parse("sat 09:00-12:00\nhalf-days 11:00\n{line}") catch e {
     expect e.line_number == 3
