@@ -27,3 +27,4 @@
 - `compare` counts only the starts that it tries. The starts in the middle of a night or a holiday aren't tried, and may disagree for the same causes.
 - An old fault is reported, but doesn't change the exit code. A start that meets both the fault and a rollover is listed under the fault.
 - In the office's file, `#` begins a comment. Giving a day's hours or the half days' closing twice is refused, even if they're the same.
+- The office's lines end with LF or CR LF. A line with another kind of break inside it, such as CR alone, is refused, since a comment could hide the hours that follow.

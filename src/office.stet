@@ -30,6 +30,7 @@ pub fn Office.is_usually_open(self, minute: Int) -> Bool {
 
 pub table Problem    | message: Str {
   bad_line           | "expected a line such as mon-fri 09:00-17:30 lunch 12:30-13:30, or half-days 12:00"
+  bad_line_ending    | "lines have to end with LF or CR LF, and no other line break"
   bad_days           | "expected a day such as mon, or days in order such as mon-fri"
   bad_time           | "expected a time from 00:00 to 24:00"
   bad_span           | "expected two times in order, such as 09:00-17:30"
@@ -49,8 +50,17 @@ spec fn spells_days(word: [u8], first: Weekday, last: Weekday) -> Bool {
   Int(first) <= Int(last) and word == first.name + "-" + last.name
 }
 
+// Lines are split at LF and CR LF, but an editor may also begin a new one at any of these. What
+// looks like the next line there would be lost in a comment here.
+const other_line_breaks: List<Text> = ["\r", "\u{b}", "\u{c}", "\u{85}", "\u{2028}", "\u{2029}"]
+
+fn has_inner_break(line: [u8]) -> Bool {
+  other_line_breaks.any(line_break => line.trim().contains(line_break))
+}
+
 // The file's grammar, which says how each kind of line is written.
 spec fn says(line: [u8], meaning: Line) -> Bool {
+  if has_inner_break(line) { return false }
   words = line.cut('#').0.word_list()
   match meaning {
     :blank => words.size == 0
@@ -109,6 +119,7 @@ fn parse_line(line: Str) -> Line {
     if says(line, meaning) { succeeds and result == meaning }
   }
 
+  if has_inner_break(line) { fail Problem.bad_line_ending }
   (content, _) = line.cut('#')
   match content.words().list() {
     [] => :blank

@@ -64,6 +64,9 @@ test problem_in {
   "mon 09:00-17:00"                   => none
   "mon"                               => :bad_line
   "mon 09:00-17:00 tea 15:00-15:10"   => :bad_line
+  "mon 09:00-17:00 # all day\r\r\n"   => none
+  "\u{c}"                             => none
+  "# Mondays\rmon 09:00-17:00"        => :bad_line_ending
   "monday 09:00-17:00"                => :bad_days
   "fri-mon 09:00-17:00"               => :bad_days
   "mon 09:00"                         => :bad_span
