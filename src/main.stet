@@ -131,13 +131,14 @@ fn print_comparison(calendar: Calendar, options: Compare) -> u8 {
 
 fn run(command: Command) -> u8 {
   // Each command gets the office and the options that were named, and runs once.
-  claim before due.print_deadlines(calendar, _, promise) {
+  claim before due.print_deadlines(calendar, input, promise) {
     command is :due(office_file, starts, options)
       and has_hours_from(office_file, calendar)
       and has_all_holidays(calendar)
       and promise == options.within.promise
-      and last io.reader_or_stdin(path) returned _
-      and path == starts?.path()
+      and any io.reader_or_stdin(path) returned opened {
+        path == starts?.path() and identical(input, opened)
+      }
   }
 
   claim before print_comparison(calendar, passed) {
@@ -152,6 +153,17 @@ fn run(command: Command) -> u8 {
     (due.print_deadlines returned _ and result == 0)
       or last print_comparison returned code and result == code
   }
+
+  // It refuses nothing itself.
+  claim if fails {
+    read_calendar failed _
+      or io.reader_or_stdin failed _
+      or due.print_deadlines failed _
+      or print_comparison failed _
+  }
+
+  // Nothing else can take starts from standard input.
+  claim never uses Stdin except [io.reader_or_stdin, due.print_deadlines]
 
   match command {
     :due(office_file, starts, options) => {
