@@ -70,7 +70,10 @@ pub fn cause_of(calendar: Calendar, promise: Promise, answers: Answers) -> Cause
   if old_minute == next_opening { return rollover_cause(calendar, new_due, old_minute) }
 
   kind = calendar.kind_of(start / per_day) else return :unexplained
-  if old_minute != due_if_first_day_is_ordinary(calendar, start, promise) { return :unexplained }
+  faulty_due = due_if_first_day_is_ordinary(calendar, start, promise)
+  proof fault_gives_one_deadline(calendar, start, promise, old_minute, faulty_due)
+  proof fault_gives_one_deadline(calendar, start, promise, faulty_due, old_minute)
+  if old_minute != faulty_due { return :unexplained }
   match kind {
     :holiday => :holiday_start
     :half_day => :half_day_start
@@ -100,6 +103,25 @@ spec fn is_counted_with_fault(
   is_open and first_day + calendar.working_minutes(midnight, due) == promise
 }
 
+proof fn fault_gives_one_deadline(
+  calendar: Calendar,
+  start: Minute,
+  promise: Promise,
+  due: Int,
+  later: Int,
+) {
+  claim if due < later and is_counted_with_fault(calendar, start, promise, due) {
+    not is_counted_with_fault(calendar, start, promise, later)
+  }
+
+  spec midnight = (start / per_day + 1) * per_day
+  usual_total_grows(calendar.week.office, due, start)
+  usual_total_grows(calendar.week.office, due + 1, min(later, midnight))
+  counts_add_up(calendar, midnight, due)
+  counts_add_up(calendar, midnight, later)
+  counts_add_up(calendar, due + 1, later)
+}
+
 // What has to be true of a disagreement for it to be put down to this cause.
 pub spec fn fits(calendar: Calendar, promise: Promise, answers: Answers, cause: Cause) -> Bool {
   old_due = answers.old_due else return cause is :unexplained
@@ -115,6 +137,6 @@ pub spec fn fits(calendar: Calendar, promise: Promise, answers: Answers, cause: 
     :holiday_start => is_faulty and calendar.days_off.has(DayOff { day: start_day, kind: :holiday })
     :half_day_start =>
       is_faulty and calendar.days_off.has(DayOff { day: start_day, kind: :half_day })
-    :unexplained => true
+    :unexplained => not (is_faulty and any off in calendar.days_off { off.day == start_day })
   }
 }
