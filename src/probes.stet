@@ -3,18 +3,28 @@
 
 import ./calendar { Calendar, counts_add_up }
 import ./minutes { Day, Deadline, Minute, Promise, per_day }
-
-spec fn opens_at(calendar: Calendar, instant: Int) -> Bool {
-  not calendar.works(instant - 1) and calendar.works(instant)
-}
+import ./week { usually_works }
 
 spec fn closes_at(calendar: Calendar, instant: Int) -> Bool {
   calendar.works(instant - 1) and not calendar.works(instant)
 }
 
+// A day off keeps its usual edges, since a method that overlooks it goes wrong at those.
+spec fn is_opening_edge(calendar: Calendar, instant: Int) -> Bool {
+  office = calendar.week.office
+  (not calendar.works(instant - 1) and calendar.works(instant))
+    or (not usually_works(office, instant - 1) and usually_works(office, instant))
+}
+
+spec fn is_closing_edge(calendar: Calendar, instant: Int) -> Bool {
+  office = calendar.week.office
+  closes_at(calendar, instant)
+    or (usually_works(office, instant - 1) and not usually_works(office, instant))
+}
+
 spec fn is_near_edge(calendar: Calendar, start: Int) -> Bool {
   any edge in max(start - 1, 1)..=start + 1 {
-    opens_at(calendar, edge) or closes_at(calendar, edge)
+    is_opening_edge(calendar, edge) or is_closing_edge(calendar, edge)
   }
 }
 
@@ -31,14 +41,13 @@ pub spec fn is_worth_trying(calendar: Calendar, promise: Promise, start: Minute)
     or any closing: Deadline { is_due_near(calendar, promise, start, closing) }
 }
 
-// A holiday keeps its usual edges, since a method that overlooks the holiday goes wrong at those.
 fn edges_on(calendar: Calendar, day: Int) -> List<Int> {
   claim every edge in day * per_day..(day + 1) * per_day {
-    if day >= 0 and opens_at(calendar, edge) { result.has(edge) }
+    if day >= 0 and is_opening_edge(calendar, edge) { result.has(edge) }
   }
 
   claim every edge in day * per_day + 1..=(day + 1) * per_day {
-    if day >= 0 and closes_at(calendar, edge) { result.has(edge) }
+    if day >= 0 and is_closing_edge(calendar, edge) { result.has(edge) }
   }
 
   office = calendar.week.office
@@ -52,11 +61,11 @@ fn edges_on(calendar: Calendar, day: Int) -> List<Int> {
 fn edges_between(calendar: Calendar, first_day: Int, last_day: Int) -> List<Int> {
   require first_day >= 0
   claim every edge in first_day * per_day..(last_day + 1) * per_day {
-    if opens_at(calendar, edge) { result.has(edge) }
+    if is_opening_edge(calendar, edge) { result.has(edge) }
   }
 
   claim every edge in first_day * per_day + 1..=(last_day + 1) * per_day {
-    if closes_at(calendar, edge) { result.has(edge) }
+    if is_closing_edge(calendar, edge) { result.has(edge) }
   }
 
   var edges = List<Int>()
