@@ -75,6 +75,7 @@ test problem_in {
   "mon 09:00-24:01"                   => :bad_time
   "mon 09:00-17:00 lunch 09:00-10:00" => :lunch_outside
   "mon 09:00-17:00 lunch 16:00-17:00" => :lunch_outside
+  "sat 09:00-12:00"                   => :repeated_day
   "fri-sun 09:00-17:00"               => :repeated_day
   "half-days 11:00"                   => :repeated_half_days
 }
