@@ -19,6 +19,9 @@ claim before Calendar.deadline(calendar, _, _) { has_all_holidays(calendar) }
 // Apart from its help, it prints nothing but deadlines and the comparison's report.
 claim never uses Stdout except [cli.read, cli.report, due.print_deadlines, print_comparison]
 
+// Only `due` can take starts from standard input.
+claim never uses Stdin except [io.reader_or_stdin, due.print_deadlines]
+
 // Works out when replies are due, in an office's working hours.
 type Command =
   | due(office: cli.File, starts: cli.File?, Due)  // print the deadline of each start
@@ -161,9 +164,6 @@ fn run(command: Command) -> u8 {
       or due.print_deadlines failed _
       or print_comparison failed _
   }
-
-  // Nothing else can take starts from standard input.
-  claim never uses Stdin except [io.reader_or_stdin, due.print_deadlines]
 
   match command {
     :due(office_file, starts, options) => {
