@@ -50,17 +50,20 @@ spec fn spells_days(word: [u8], first: Weekday, last: Weekday) -> Bool {
   Int(first) <= Int(last) and word == first.name + "-" + last.name
 }
 
-// Lines are split at LF and CR LF, but an editor may also begin a new one at any of these. What
-// looks like the next line there would be lost in a comment here.
-const other_line_breaks: List<Text> = ["\r", "\u{b}", "\u{c}", "\u{85}", "\u{2028}", "\u{2029}"]
-
-fn has_inner_break(line: [u8]) -> Bool {
-  other_line_breaks.any(line_break => line.trim().contains(line_break))
+// None of Unicode's line breaks is inside it. LF isn't listed, since lines are split there.
+spec fn is_one_line(line: [u8]) -> Bool {
+  text = line.trim()
+  not (text.contains("\r")
+    or text.contains("\u{b}")
+    or text.contains("\u{c}")
+    or text.contains("\u{85}")
+    or text.contains("\u{2028}")
+    or text.contains("\u{2029}"))
 }
 
 // The file's grammar, which says how each kind of line is written.
 spec fn says(line: [u8], meaning: Line) -> Bool {
-  if has_inner_break(line) { return false }
+  if not is_one_line(line) { return false }
   words = line.cut('#').0.word_list()
   match meaning {
     :blank => words.size == 0
@@ -111,6 +114,16 @@ fn parse_hours(days: Str, open_text: Str, lunch_text: Str?) -> Line {
   lunch: Span? = if lunch_text is some(text) { parse_span(text) } else { none }
   if not lunch_fits(open, lunch) { fail Problem.lunch_outside }
   :hours(first, last, Hours { open, lunch })
+}
+
+// Lines are split at LF and CR LF, but an editor may also begin a new one at any of these. What
+// looks like the next line there would be lost in a comment here.
+const other_line_breaks: List<Text> = ["\r", "\u{b}", "\u{c}", "\u{85}", "\u{2028}", "\u{2029}"]
+
+fn has_inner_break(line: [u8]) -> Bool {
+  claim result != is_one_line(line)
+
+  other_line_breaks.any(line_break => line.trim().contains(line_break))
 }
 
 fn parse_line(line: Str) -> Line {
