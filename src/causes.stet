@@ -119,7 +119,6 @@ proof fn fault_gives_one_deadline(
   usual_total_grows(calendar.week.office, due + 1, min(later, midnight))
   counts_add_up(calendar, midnight, due)
   counts_add_up(calendar, midnight, later)
-  counts_add_up(calendar, due + 1, later)
 }
 
 // What has to be true of a disagreement for it to be put down to this cause.

@@ -77,7 +77,6 @@ pub fn run(calendar: Calendar, request: Request) -> Findings {
   // The last start's deadline has to fit in the calendar, even after it has rolled over.
   last_start = (request.last_day + 1) * per_day - 1
   rolled_over = calendar.working_minute_after(calendar.total_at(last_start) + promise)
-  proof counts_add_up(calendar, last_start, end_of_calendar)
   proof counts_add_up(calendar, rolled_over + 1, end_of_calendar)
   if rolled_over >= end_of_calendar { fail PastCalendar {} }
 

@@ -200,6 +200,7 @@ pub fn parse(text: Str) -> Office {
   var days: [Hours?; 7] = [none; 7], half_day_closing: ClockTime? = none
   lines = text.lines()
   for index, line in lines {
+    // No earlier line was ignored, and the hours so far are just the ones that they give.
     invariant every done in lines[..index] { is_valid(done) }
     invariant are_days_as_written(lines[..index], days)
     invariant every closing: ClockTime {
