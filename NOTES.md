@@ -1,9 +1,10 @@
 # Notes
 
 ## Open questions
-- **Whose holidays?** SPEC.md doesn't say. The old module has today's rules for bank holidays in England and Wales, with 24 and 31 December as half days. It applies them to every year, and knows no one-off holidays.
+- **Whose holidays?** SPEC.md doesn't say. The old module has today's rules for bank holidays in England and Wales, with 24 and 31 December as half days. It applies them to every year, and knows no one-off or moved holidays. So a reply can fall due on one, such as 8 May 2023.
 - **Does a deadline at the start of lunch stay there too?** SPEC.md only speaks of closing time. It stays, as it does when a half day closes, and both are listed as deliberate changes.
 - **What else does the old counter get wrong?** SPEC.md names only the rollover, but asks for causes. So the old module was written with one fault for the comparison to find: it treats the day that it starts on as an ordinary day, even if that's a holiday or a half day.
+- **Should `compare` count every start that disagrees?** SPEC.md asks for those around each opening and closing, so it counts only those. A weekend by itself reports none, even with a promise for which all of its starts disagree.
 
 ## Rules that must always hold
 1. The working minutes between my start and my deadline are exactly the minutes that I was promised.

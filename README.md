@@ -25,7 +25,7 @@ The holidays are the bank holidays of England and Wales. 24 and 31 December are 
     fri 2027-12-24 10:00 -> wed 2027-12-29 11:00
 
 ## Comparing the two methods
-`compare` tries the starts that are within a minute of an opening or a closing, and the working minutes whose deadlines are. Lunch and half days count too. It lists three disagreements for each cause, or all of them with `--all`.
+`compare` tries the starts that are within a minute of an opening or a closing, and the working minutes whose deadlines are. Lunch and half days count too. It lists three disagreements for each cause, or all of them with `--all`. Other starts, such as those in the middle of a weekend, may disagree too, and aren't counted.
 
     $ tmp/main compare examples/office.txt --within 1h --from 2027-03-25 --to 2027-03-26
     Compared 30 starts. The methods disagree at 12.
@@ -67,10 +67,10 @@ These hold for any hours, any list of holidays and half days, and any start and 
 - A printed time has the right weekday, date and time of day, with a deadline at midnight as 24:00. No two deadlines are printed alike.
 
 **`compare`**
-- On the days asked for, it tries every start within a minute of when the office really opens or shuts, and every working minute that falls due within a working minute of that. No start is tried twice.
+- On the days asked for, it tries every start within a minute of when the office opens or shuts, or usually would on a holiday or a half day. It also tries every working minute that falls due within a working minute of when the office shuts. No start is tried twice.
 - The old counter is asked once about each start, with the same hours and promise. Whatever it answers is given a cause exactly when it differs from the new deadline.
 - A disagreement is called a deliberate change exactly when the office shuts at the new deadline and next opens at the old one. It's a lunch rollover if that's on the same day, and otherwise a half day's if the day is one.
-- It's only called an old fault if the start is on that kind of day, and working that day's usual hours gives the old deadline to the minute.
+- Any other is called an old fault exactly when the start is on a holiday or a half day, and working that day's usual hours gives the old deadline to the minute.
 - The report counts every disagreement under its cause, and lists the first three of each, or all of them with `--all`. The exit code is 1 if any is unexplained, and otherwise 0.
 - Days that are in order are only refused if they begin before the year 1, or if a start in their last minute would fall due or roll over past the year 9999.
 
@@ -78,10 +78,10 @@ The proofs begin with what Stet's library returns for the command line, the offi
 
 ## What's only tested
 - The C module, and the C that passes values to it and back. For all 9,999 years, a second version of the holiday rules is compared with the routine's list, with the days that the old counter skips, and with the length of the working year that `due` finds.
-- That the old counter's known fault is always recognized, and never left as unexplained.
-- That `compare` also tries the usual opening and closing times of a holiday.
+- That the old counter has no other fault, so that `compare` finds nothing unexplained.
 - That giving the same hours twice is refused. Giving a day two different sets of hours is proved to be.
-- The names of the options, splitting the input into lines, and the wording of error messages.
+- The names of the options, and that a bad command line exits with 2.
+- Splitting the input into lines, and the wording of error messages and of each cause.
 
 ## What's checked at run time
 - That the C module's answers are real dates and times, and that its holidays are in order and none is in the year 0. The program crashes if they aren't.
