@@ -1,20 +1,20 @@
 # Notes
 
 ## Open questions
-- **Whose holidays?** SPEC.md doesn't say. The old module has today's rules for bank holidays in England and Wales, with 24 and 31 December as half days. It applies them to every year, and knows no one-off or moved holidays. So a reply can fall due on one, such as 8 May 2023.
-- **Does a deadline at the start of lunch stay there too?** SPEC.md only speaks of closing time. It stays, as it does when a half day closes, and both are listed as deliberate changes.
-- **What else does the old counter get wrong?** SPEC.md names only the rollover, but asks for causes. So the old module was written with one fault for the comparison to find: it treats the day that it starts on as an ordinary day, even if that's a holiday or a half day.
-- **Should `compare` count every start that disagrees?** SPEC.md asks for those around each opening and closing, so it counts only those. A weekend by itself reports none, even with a promise for which all of its starts disagree.
+- **Does `compare` try a range's hours on a day when they aren't worked?** The ticket asks for the openings and closings that dated lines give. It tries those that the day ends up with, and its weekly ones. So it doesn't try a range's on a holiday, after a half day has closed, or where another line decides the day.
+- **What if only the old counter runs past the year 9999?** Dated lines that add hours can keep the new deadline inside the calendar when the old one isn't. With no dated lines that comparison is refused, so its starts have no cause to go by. It's still refused.
 
 ## Rules that must always hold
 1. The working minutes between my start and my deadline are exactly the minutes that I was promised.
 2. Starting later never gets me an earlier deadline.
 3. A deadline that lands exactly at closing time stays on that day.
-4. Nothing falls due on a holiday, or while the office has been shut.
+4. Nothing falls due while the office has been shut, or on a holiday unless a single date's line opens it.
 5. The old module's routine decides which days are holidays, for both methods.
 6. Every disagreement that the comparison meets is reported, and only the old rollover is ever passed as a deliberate change.
 7. `due` answers or refuses every line that isn't blank, and the deadline that it prints is mine.
-8. The office's hours are the ones in its file.
+8. The office's hours are the ones in its file. Whatever the order of the lines, a day is decided by the first of these that covers it: a single date's line, a closed range, a range with hours, the weekly hours. Holidays and half days apply to all but the first.
+9. A dated line never changes a day that it doesn't cover.
+10. The office's own dates never hide an unexplained disagreement under another cause.
 
 ## Other rules
 - Times are on the office's own clock. There are no time zones, and every day has 24 hours.
@@ -22,10 +22,13 @@
 - A promise is at least one minute.
 - A start outside working time counts from the next opening.
 - A start is a time from 00:00 to 23:59, and may have a T after its date. A deadline at midnight is printed as 24:00 of the day that ends.
-- A day has one opening and at most one lunch, and closes by 24:00. An office that never opens is refused.
+- A day has one opening and at most one lunch, and closes by 24:00. An office with no weekly hours is refused, whatever its dated lines give.
 - A half day never opens the office for longer than usual, and is a day off if it closes before the usual opening.
 - `due` skips lines that are empty or only ASCII whitespace, and ignores that around a start. It stops at the first line that it can't answer, after printing the earlier ones.
 - `compare` counts only the starts that it tries. The starts in the middle of a night or a holiday aren't tried, and may disagree for the same causes.
+- A start at which the two methods agree isn't listed, even if they would disagree with no dated lines.
 - An old fault is reported, but doesn't change the exit code. A start that meets both the fault and a rollover is listed under the fault.
 - In the office's file, `#` begins a comment. Giving a day's hours or the half days' closing twice is refused, even if they're the same.
+- Two ranges with hours only clash if some date is in both and on a weekday that both name. They clash even if that date is a holiday, or another line decides it.
+- If several of the office's lines are at fault, the first is named. A date in the year 0 doesn't exist.
 - The office's lines end with LF or CR LF. A line with another kind of break inside it, such as CR alone, is refused, since a comment could hide the hours that follow.
