@@ -1,11 +1,7 @@
 // An office's usual hours, and the file that gives them.
 
-import ./minutes { ClockTime, Weekday, clock_text, per_day }
-
-// It includes the minute that begins at `from`, but not the one that begins at `to`.
-pub data Span { from: ClockTime, to: ClockTime } where from < to
-
-pub data Hours { open: Span, lunch: Span? } where lunch_fits(open, lunch)
+import ./hours { Hours, Span, lunch_fits }
+import ./minutes { ClockTime, Weekday, clock_text }
 
 pub data Office {
   days: [Hours?; 7],  // Monday is first, and none is a day that the office doesn't open.
@@ -13,20 +9,6 @@ pub data Office {
 }
 
 const default_half_day_closing = 12 * 60
-
-fn lunch_fits(open: Span, lunch: Span?) -> Bool {
-  some(span) = lunch else return true
-  open.from < span.from and span.to < open.to
-}
-
-fn Span.has(self, clock_time: Int) -> Bool { @from <= clock_time < @to }
-
-// Whether the office works this minute when there's no holiday or half day.
-pub fn Office.is_usually_open(self, minute: Int) -> Bool {
-  clock_time = minute.floor_mod(per_day)
-  hours = @days[minute.floor_div(per_day).floor_mod(7)] else return false
-  hours.open.has(clock_time) and not (hours.lunch is some(lunch) and lunch.has(clock_time))
-}
 
 pub table Problem    | message: Str {
   bad_line           | "expected a line such as mon-fri 09:00-17:30 lunch 12:30-13:30, or half-days 12:00"

@@ -79,11 +79,3 @@ test problem_in {
   "fri-sun 09:00-17:00"               => :repeated_day
   "half-days 11:00"                   => :repeated_half_days
 }
-
-test "the office works from opening to closing, apart from lunch" {
-  office = parse("tue 09:00-17:00 lunch 12:00-13:00")
-  tuesday = 8 * per_day
-  for time in [540, 719, 780, 1019] { expect office.is_usually_open(tuesday + time) }
-  for time in [539, 720, 779, 1020] { expect not office.is_usually_open(tuesday + time) }
-  expect not office.is_usually_open(tuesday - per_day + 600)
-}

@@ -21,27 +21,26 @@ pub spec fn usual_total(office: Office, until: Int) -> Int {
   usual_total(office, until - 1) + if usually_works(office, until - 1) { 1 } else { 0 }
 }
 
+type WeekTotal = Int where 0 <= it <= per_week
+
 pub type Week {
   pub readonly office: Office,
-  totals: List<Size>,  // The working minutes before each minute of the week, and before its end.
+  totals: [WeekTotal; 8],  // The working minutes before each day of the week, and before its end.
 }
-  claim @totals.size == per_week + 1
-  claim every minute in 0..=per_week { @totals[minute] == usual_total(@office, minute) }
-  claim @totals[per_week] > 0
+  claim every day in 0..=7 { @totals[day] == usual_total(@office, day * per_day) }
+  claim @totals[7] > 0
 
 // Returns none if the office never opens.
 pub fn Week.of(office: Office) -> Week? {
   claim (result is none) == (usual_total(office, per_week) == 0)
   claim if result is some(week) { week.office == office }
 
-  var totals: List<Size> = [0]
-  for minute in 0..per_week {
-    invariant every done in 0..=minute { totals[done] == usual_total(office, done) }
-
-    totals.push(totals[minute] + if office.is_usually_open(minute) { 1 } else { 0 })
+  var totals: [WeekTotal; 8] = [0; 8]
+  for day in 0..7 {
+    totals[day + 1] = totals[day] + (office.days[day]?.total_at(per_day) else 0)
   }
 
-  if totals[per_week] == 0 { return none }
+  if totals[7] == 0 { return none }
   Week { office, totals }
 }
 
@@ -49,8 +48,10 @@ pub fn Week.of(office: Office) -> Week? {
 pub fn Week.total_at(self, instant: Size) -> Int {
   claim result == usual_total(@office, instant)
 
+  day = instant % per_week / per_day
+  that_day = @office.days[day]?.total_at(instant % per_day) else 0
   proof weeks_repeat(@office, instant / per_week, instant % per_week)
-  instant / per_week * @totals[per_week] + @totals[instant % per_week]
+  instant / per_week * @totals[7] + @totals[day] + that_day
 }
 
 // The first instant at which the running total is `total`, which is the end of a working minute.
@@ -60,9 +61,11 @@ pub fn Week.reaches(self, total: Int) -> Int {
   claim usual_total(@office, result - 1) == total - 1
 
   // The last week is never jumped, even if all of it is needed, or this would roll over.
-  whole_weeks = (total - 1) / @totals[per_week]
-  rest = total - whole_weeks * @totals[per_week]
-  minute = @totals.partition_point(before => before < rest)
+  whole_weeks = (total - 1) / @totals[7]
+  rest = total - whole_weeks * @totals[7]
+  day = @totals.partition_point(before => before < rest) - 1
+  hours = @office.days[day] else panic("the total only grows on a day that has hours")
+  minute = day * per_day + hours.reaches(rest - @totals[day])
   proof weeks_repeat(@office, whole_weeks, minute)
   proof weeks_repeat(@office, whole_weeks, minute - 1)
   whole_weeks * per_week + minute
