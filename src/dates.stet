@@ -7,6 +7,20 @@ import ./ranges { Range, Ranges }
 // The hours are none if the line says "closed".
 pub type DatedLine = single(Day, Hours?) | range(Range, Hours?)
 
+pub fn DatedLine.first_day(self) -> Day {
+  match self {
+    :single(day, _) => day
+    :range(range, _) => range.first
+  }
+}
+
+pub fn DatedLine.last_day(self) -> Day {
+  match self {
+    :single(day, _) => day
+    :range(range, _) => range.last
+  }
+}
+
 pub spec fn DatedLine.covers(self, day: Int) -> Bool {
   match self {
     :single(date, _) => date == day
