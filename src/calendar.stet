@@ -1,10 +1,10 @@
 // The new method. A deadline is where the running total of working minutes has grown by the promise
-// since the start. That total is the usual week's, less what holidays and half days have taken.
+// since the start. That total is the schedule's, less what holidays and half days have taken.
 
+import ./dates { is_single_date }
 import ./legacy { Holiday, Holidays, Kind, Year }
 import ./minutes { Count, Day, Deadline, Minute, Promise, end_of_calendar, per_day }
-import ./office { Office }
-import ./week { Week, usual_total, usually_works }
+import ./schedule { Schedule, total_grows }
 
 // A holiday or a half day.
 pub data DayOff { day: Day, kind: Kind }
@@ -12,21 +12,25 @@ pub data DayOff { day: Day, kind: Kind }
 pub type DaysOff = List<DayOff> where every i in 1..it.size { it[i - 1].day < it[i].day }
 
 pub type Calendar {
-  pub readonly week: Week,
+  pub readonly schedule: Schedule,
   pub readonly days_off: DaysOff,
-  lost: List<Count>,  // The usual working minutes that the first 0, 1, 2… days off take away.
+  lost: List<Count>,  // The scheduled minutes that the first 0, 1, 2… days off take away.
+  worked: List<Int>,  // The running total as the office shuts for each day off.
 }
   claim @lost.size == @days_off.size + 1 and @lost[0] == 0
-  claim every i, off in @days_off { @lost[i + 1] == @lost[i] + minutes_lost(@week.office, off) }
+  claim every i, off in @days_off { @lost[i + 1] == @lost[i] + minutes_lost(@schedule, off) }
+  claim @worked.size == @days_off.size
+  claim every i, off in @days_off {
+    @worked[i] == @schedule.total(off.shuts(@schedule)) - @lost[i]
+  }
 
 // What it means for the office to work in this minute.
 pub spec fn Calendar.works(self, minute: Int) -> Bool {
-  is_afternoon = minute.floor_mod(per_day) >= @week.office.half_day_closing
-  is_off = any off in @days_off {
-    off.day == minute.floor_div(per_day) and (off.kind is :holiday or is_afternoon)
-  }
+  day = minute.floor_div(per_day)
+  is_afternoon = minute.floor_mod(per_day) >= @schedule.week.office.half_day_closing
+  is_off = any off in @days_off { off.day == day and (off.kind is :holiday or is_afternoon) }
 
-  usually_works(@week.office, minute) and not is_off
+  @schedule.works(minute) and (is_single_date(@schedule.dates.lines, day) or not is_off)
 }
 
 // The working minutes between two instants, counted one at a time.
@@ -38,25 +42,29 @@ pub spec fn Calendar.working_minutes(self, from: Int, to: Int) -> Int {
   @working_minutes(from, to - 1) + if @works(to - 1) { 1 } else { 0 }
 }
 
-// The office is shut from this instant until midnight.
-fn DayOff.shuts(self, office: Office) -> Size {
+// The office is shut from this instant until midnight. A single date's line is taken as it's
+// written, so its day loses nothing.
+fn DayOff.shuts(self, schedule: Schedule) -> Size {
+  if schedule.dates.has_single(@day) { return @ends() }
   match @kind {
     :holiday => @day * per_day
-    :half_day => @day * per_day + office.half_day_closing
+    :half_day => @day * per_day + schedule.week.office.half_day_closing
   }
 }
 
 fn DayOff.ends(self) -> Size { (@day + 1) * per_day }
 
-pub fn Calendar.of(take week: Week, take days_off: DaysOff) -> Calendar {
-  claim result.week == week and result.days_off == days_off
+pub fn Calendar.of(take schedule: Schedule, take days_off: DaysOff) -> Calendar {
+  claim identical(result.schedule, schedule) and result.days_off == days_off
 
-  var lost: List<Count> = [0]
+  var lost: List<Count> = [0], worked = List<Int>()
   for i, off in days_off {
-    lost.push(lost[i] + week.total_at(off.ends()) - week.total_at(off.shuts(week.office)))
+    when_shut = schedule.total_at(off.shuts(schedule))
+    worked.push(when_shut - lost[i])
+    lost.push(lost[i] + schedule.total_at(off.ends()) - when_shut)
   }
 
-  Calendar { week, days_off, lost }
+  Calendar { schedule, days_off, lost, worked }
 }
 
 // These are its days off, with none added or left out, and each is of the same kind.
@@ -67,8 +75,8 @@ pub spec fn Calendar.has_exactly(self, holidays: [Holiday]) -> Bool {
 }
 
 // The calendar that has the old module's holidays and half days. Tests ask for fewer years.
-pub fn with_holidays(take week: Week, first: Year = 1, last: Year = 9999) -> Calendar {
-  claim result.week == week
+pub fn with_holidays(take schedule: Schedule, first: Year = 1, last: Year = 9999) -> Calendar {
+  claim identical(result.schedule, schedule)
   claim any Holidays.in_years(from, to) returned holidays {
     from == first and to == last and result.has_exactly(holidays)
   }
@@ -78,7 +86,7 @@ pub fn with_holidays(take week: Week, first: Year = 1, last: Year = 9999) -> Cal
     DayOff { day, kind: holiday.kind }
   })
 
-  Calendar.of(week, days_off)
+  Calendar.of(schedule, days_off)
 }
 
 // Returns none for an ordinary day.
@@ -98,11 +106,11 @@ pub fn Calendar.total_at(self, instant: Size) -> Int {
   past = @days_off.partition_point(off => off.ends() <= instant)
   proof total_between_days_off(self, past, instant)
   counted = match @days_off.get(past) {
-    some(next) => min(instant, next.shuts(@week.office))
+    some(next) => min(instant, next.shuts(@schedule))
     none => instant
   }
 
-  @week.total_at(counted) - @lost[past]
+  @schedule.total_at(counted) - @lost[past]
 }
 
 // The first instant at which the running total is `total`, which is the end of a working minute.
@@ -112,20 +120,15 @@ pub fn Calendar.reaches(self, total: Int) -> Int {
   claim @working_minutes(0, result) == total
   claim @working_minutes(0, result - 1) == total - 1
 
-  past = @days_off.size.partition_point(i => {
-    @week.total_at(@days_off[i].shuts(@week.office)) - @lost[i] < total
-  })
-
-  instant = @week.reaches(total + @lost[past])
+  past = @worked.partition_point(earlier => earlier < total)
+  instant = @schedule.reaches(total + @lost[past])
 
   // The instant is after the last of those days off has ended…
-  proof if past > 0 {
-    usual_total_grows(@week.office, instant, @days_off[past - 1].ends())
-  }
+  proof if past > 0 { total_grows(@schedule, instant, @days_off[past - 1].ends()) }
 
   // …and no later than the office shuts for the next one.
   proof if past < @days_off.size {
-    usual_total_grows(@week.office, @days_off[past].shuts(@week.office), instant - 1)
+    total_grows(@schedule, @days_off[past].shuts(@schedule), instant - 1)
   }
 
   proof total_between_days_off(self, past, instant)
@@ -185,18 +188,16 @@ pub proof fn deadline_stays_at_closing(
   if calendar.deadline(start, promise) is some(due) { counts_add_up(calendar, due, closing - 1) }
 }
 
+// Only a single date's line can open the office on a holiday.
 pub proof fn nothing_falls_due_on_a_holiday(calendar: Calendar, start: Minute, promise: Promise) {
   claim if calendar.deadline(start, promise) is some(due) {
     not calendar.days_off.has(DayOff { day: (due - 1) / per_day, kind: :holiday })
+      or is_single_date(calendar.schedule.dates.lines, (due - 1) / per_day)
   }
 }
 
-spec fn minutes_lost(office: Office, off: DayOff) -> Int {
-  usual_total(office, off.ends()) - usual_total(office, off.shuts(office))
-}
-
-pub proof fn usual_total_grows(office: Office, from: Int, to: Int) {
-  claim if from <= to { usual_total(office, from) <= usual_total(office, to) }
+spec fn minutes_lost(schedule: Schedule, off: DayOff) -> Int {
+  schedule.total(off.ends()) - schedule.total(off.shuts(schedule))
 }
 
 pub proof fn counts_add_up(calendar: Calendar, from: Int, to: Int) {
@@ -213,14 +214,14 @@ proof fn total_between_days_off(calendar: Calendar, past: Int, instant: Int) {
   require past == calendar.days_off.size or instant <= calendar.days_off[past].ends()
   decreases instant + past
 
-  spec office = calendar.week.office
+  spec schedule = calendar.schedule
   spec counted = if past < calendar.days_off.size {
-    min(instant, calendar.days_off[past].shuts(office))
+    min(instant, calendar.days_off[past].shuts(schedule))
   } else {
     instant
   }
 
-  claim calendar.working_minutes(0, instant) == usual_total(office, counted) - calendar.lost[past]
+  claim calendar.working_minutes(0, instant) == schedule.total(counted) - calendar.lost[past]
 
   if past > 0 and instant == calendar.days_off[past - 1].ends() {
     total_between_days_off(calendar, past - 1, instant)

@@ -1,4 +1,8 @@
-import ./samples { office_of, office_text }
+import ./dates { DatedLine, Dates }
+import ./office { Office }
+import ./plain_dates { Sketch, dates_of, plain_hours }
+import ./samples { office_text, schedule_of }
+import ./week { Week }
 
 // Tuesday and Friday of the first week are holidays, and Thursday is a half day.
 fn due(office: Str, start: Str, promise: Promise) -> Text {
@@ -7,7 +11,7 @@ fn due(office: Str, start: Str, promise: Promise) -> Text {
     DayOff { day: 3, kind: :half_day },
     DayOff { day: 4, kind: :holiday },
   ]
-  calendar = Calendar.of(Week.of(office_of(office)) else panic("it never opens"), days_off)
+  calendar = Calendar.of(schedule_of(office), days_off)
   minutes.format_deadline(calendar.deadline(samples.at(start), promise) else return "none")
 }
 
@@ -36,26 +40,34 @@ test "there's no deadline past the end of the calendar" {
 }
 
 // Counts one minute at a time. `kinds` has an item for each of the first days.
-fn plain_deadline(office: Office, kinds: [Kind?], start: Int, promise: Int) -> Int {
-  var now = start, left = promise
-  while left > 0 {
-    day = now / 1440
-    time = now % 1440
-    now += 1
-    hours = office.days[day % 7] else continue
-    if day < kinds.size and kinds[day] == :holiday { continue }
-    if day < kinds.size and kinds[day] == :half_day and time >= office.half_day_closing { continue }
-    if hours.lunch is some(lunch) and lunch.from <= time < lunch.to { continue }
-    if hours.open.from <= time < hours.open.to { left -= 1 }
+fn plain_deadline(
+  office: Office,
+  lines: [DatedLine],
+  kinds: [Kind?],
+  start: Int,
+  promise: Int,
+) -> Int {
+  var day = start / 1440 - 1, left = promise
+  loop {
+    day += 1
+    hours = plain_hours(lines, day, office.days[day % 7]) else continue
+    is_single = lines.any(line => line is :single(date, _) and date == day)
+    kind = if day < kinds.size and not is_single { kinds[day] } else { none }
+    for time in hours.open.from..hours.open.to {
+      if day * 1440 + time < start or kind == :holiday { continue }
+      if kind == :half_day and time >= office.half_day_closing { continue }
+      if hours.lunch is some(lunch) and lunch.from <= time < lunch.to { continue }
+      left -= 1
+      if left == 0 { return day * 1440 + time + 1 }
+    }
   }
-
-  now
 }
 
 type EarlyStart = Int where 0 <= it < 21 * per_day
 
 test "it agrees with counting one minute at a time" (
   office: Office,
+  sketches: List<Sketch>,
   kinds: List<Kind?>,
   start: EarlyStart,
   length: u16,
@@ -67,6 +79,8 @@ test "it agrees with counting one minute at a time" (
     if kind is some(found) { days_off.push(DayOff { day, kind: found }) }
   }
 
-  expect Calendar.of(week, days_off).deadline(start, promise)
-    == plain_deadline(office, kinds, start, promise)
+  for dates in [Dates.new(), dates_of(sketches, 0)] {
+    expect Calendar.of(Schedule.of(week, dates), days_off).deadline(start, promise)
+      == plain_deadline(office, dates.lines, kinds, start, promise)
+  }
 }

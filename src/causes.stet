@@ -1,9 +1,9 @@
 // Says why the old counter's deadline differs from the new one. A cause is only given if it
 // predicts the old deadline to the minute, so a fault can't hide behind one that's known.
 
-import ./calendar { Calendar, DayOff, counts_add_up, usual_total_grows }
+import ./calendar { Calendar, DayOff, counts_add_up }
 import ./minutes { Deadline, Minute, Promise, per_day }
-import ./week { usual_total, usually_works }
+import ./week { usual_total, usual_total_grows, usually_works }
 
 pub table Cause     | is_deliberate: Bool | title: Str {
   closing_rollover  | true                | "a deadline at closing time no longer rolls over"
@@ -27,7 +27,7 @@ fn rollover_cause(calendar: Calendar, closing: Deadline, opening: Minute) -> Cau
 fn due_if_first_day_is_ordinary(calendar: Calendar, start: Minute, promise: Promise) -> Int {
   claim is_counted_with_fault(calendar, start, promise, result)
 
-  week = calendar.week
+  week = calendar.schedule.week
   midnight = (start / per_day + 1) * per_day
   first_day = week.total_at(midnight) - week.total_at(start)
   due = if promise < first_day {
@@ -96,7 +96,7 @@ spec fn is_counted_with_fault(
   promise: Promise,
   due: Int,
 ) -> Bool {
-  office = calendar.week.office
+  office = calendar.schedule.week.office
   midnight = (start / per_day + 1) * per_day
   first_day = usual_total(office, min(due, midnight)) - usual_total(office, start)
   is_open = if due < midnight { usually_works(office, due) } else { calendar.works(due) }
@@ -115,8 +115,8 @@ proof fn fault_gives_one_deadline(
   }
 
   spec midnight = (start / per_day + 1) * per_day
-  usual_total_grows(calendar.week.office, due, start)
-  usual_total_grows(calendar.week.office, due + 1, min(later, midnight))
+  usual_total_grows(calendar.schedule.week.office, due, start)
+  usual_total_grows(calendar.schedule.week.office, due + 1, min(later, midnight))
   counts_add_up(calendar, midnight, due)
   counts_add_up(calendar, midnight, later)
 }

@@ -1,6 +1,8 @@
+import ./dates { Dates }
 import ./legacy
 import ./office { Office }
 import ./samples { at, sample_calendar }
+import ./schedule { Schedule }
 import ./week { Week }
 
 fn answers_for(calendar: Calendar, start: Minute, promise: Promise, old_due: Minute?) -> Answers {
@@ -8,7 +10,7 @@ fn answers_for(calendar: Calendar, start: Minute, promise: Promise, old_due: Min
 }
 
 fn real_cause(calendar: Calendar, start: Minute, promise: Promise) -> Cause? {
-  old_due = legacy.deadline(calendar.week.office, start, promise)
+  old_due = legacy.deadline(calendar.schedule.week.office, start, promise)
   cause_of(calendar, promise, answers_for(calendar, start, promise, old_due))
 }
 
@@ -52,7 +54,7 @@ test "in any office, the known causes explain all that the old counter does" (
 ) {
   week = Week.of(office) else return
   promise = 1 + Int(length) % (3 * week.total_at(minutes.per_week))
-  christmas = calendar.with_holidays(week, 2027, 2028)
+  christmas = calendar.with_holidays(Schedule.of(week, Dates.new()), 2027, 2028)
   for start in at("2027-12-23 00:00") + offset..at("2028-01-05 00:00") by 131 {
     expect real_cause(christmas, start, promise) != :unexplained
   }

@@ -29,7 +29,7 @@ spec fn has_every_answer(calendar: Calendar, promise: Promise, outcomes: [Outcom
   calls.size == outcomes.size and every i, outcome in outcomes {
     legacy.is_asked(
       calls[i],
-      calendar.week.office,
+      calendar.schedule.week.office,
       outcome.answers.start,
       promise,
       outcome.answers.old_due,
@@ -95,7 +95,7 @@ pub fn run(calendar: Calendar, request: Request) -> Findings {
 
       spec earlier = findings.outcomes
       new_due = calendar.deadline(start, promise) else panic("a later start's deadline fits")
-      old_due = legacy.deadline(calendar.week.office, start, promise)
+      old_due = legacy.deadline(calendar.schedule.week.office, start, promise)
       answers = Answers { start, old_due, new_due }
       cause = causes.cause_of(calendar, promise, answers)
 

@@ -6,11 +6,13 @@ import system
 import time { Date }
 import ./calendar { Calendar }
 import ./comparison
+import ./dates { Dates }
 import ./due
 import ./findings { printed_lines }
 import ./legacy { Holidays }
 import ./minutes { Day, Promise }
 import ./office
+import ./schedule { Schedule }
 import ./week { Week }
 
 // No command works out a deadline by any other calendar.
@@ -71,7 +73,7 @@ spec fn has_all_holidays(calendar: Calendar) -> Bool {
 
 spec fn has_hours_from(file: cli.File, calendar: Calendar) -> Bool {
   any io.read_text(path, _) returned text {
-    path == file.path() and office.is_as_written(text.lines(), calendar.week.office)
+    path == file.path() and office.is_as_written(text.lines(), calendar.schedule.week.office)
   }
 }
 
@@ -86,7 +88,7 @@ fn read_calendar(file: cli.File) -> Calendar {
   }
 
   week = Week.of(hours) else fail BadInput { message: "{file.text()}: the office never opens" }
-  calendar.with_holidays(week)
+  calendar.with_holidays(Schedule.of(week, Dates.new()))
 }
 
 fn day_of(date: Date) -> Day {

@@ -11,13 +11,13 @@ spec fn closes_at(calendar: Calendar, instant: Int) -> Bool {
 
 // A day off keeps its usual edges, since a method that overlooks it goes wrong at those.
 spec fn is_opening_edge(calendar: Calendar, instant: Int) -> Bool {
-  office = calendar.week.office
+  office = calendar.schedule.week.office
   (not calendar.works(instant - 1) and calendar.works(instant))
     or (not usually_works(office, instant - 1) and usually_works(office, instant))
 }
 
 spec fn is_closing_edge(calendar: Calendar, instant: Int) -> Bool {
-  office = calendar.week.office
+  office = calendar.schedule.week.office
   closes_at(calendar, instant)
     or (usually_works(office, instant - 1) and not usually_works(office, instant))
 }
@@ -50,7 +50,7 @@ fn edges_on(calendar: Calendar, day: Int) -> List<Int> {
     if day >= 0 and is_closing_edge(calendar, edge) { result.has(edge) }
   }
 
-  office = calendar.week.office
+  office = calendar.schedule.week.office
   hours = office.days[day % 7] else return []
   var clock_times: List<Int> = [hours.open.from, hours.open.to]
   if hours.lunch is some(lunch) { clock_times.extend([lunch.from, lunch.to]) }

@@ -1,5 +1,7 @@
+import ./dates { Dates }
 import ./office { Office }
 import ./samples { office_text, sample_calendar }
+import ./schedule { Schedule }
 import ./week { Week }
 
 fn tried(office: Str, date: Str, promise: Promise) -> Text {
@@ -31,7 +33,7 @@ fn is_edge(calendar: Calendar, instant: Minute) -> Bool {
 test "no start at an edge, or due at one, is missed" (office: Office, days: u8, length: u16) {
   week = Week.of(office) else return
   promise = 2 + Int(length) % (3 * week.total_at(minutes.per_week))
-  christmas = calendar.with_holidays(week, 2027, 2028)
+  christmas = calendar.with_holidays(Schedule.of(week, Dates.new()), 2027, 2028)
   day = samples.day("2027-12-20") + days % 16
   starts = starts_on(christmas, day, promise)
 

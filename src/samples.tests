@@ -1,8 +1,10 @@
 // Values that several modules' tests share.
 
 import ./calendar { Calendar }
+import ./dates { Dates }
 import ./minutes { Day, Minute, per_day }
 import ./office { Office }
+import ./schedule { Schedule }
 import ./week { Week }
 
 pub const office_text = """
@@ -34,7 +36,11 @@ pub fn at(text: Str) -> Minute { minutes.parse_start(text) else panic("bad sampl
 
 pub fn day(date: Str) -> Day { at("{date} 00:00") / per_day }
 
+pub fn schedule_of(text: Str) -> Schedule {
+  Schedule.of(Week.of(office_of(text)) else panic("it never opens"), Dates.new())
+}
+
 // It has the real holidays of 2026 to 2029.
 pub fn sample_calendar(text: Str = office_text) -> Calendar {
-  calendar.with_holidays(Week.of(office_of(text)) else panic("it never opens"), 2026, 2029)
+  calendar.with_holidays(schedule_of(text), 2026, 2029)
 }

@@ -54,6 +54,17 @@ pub type Schedule {
   pub readonly dates: Dates,
   periods: List<Period>,
 }
+  claim @periods.size > 0
+    and @periods[0].begins == 0
+    and @periods[@periods.size - 1].week is not none
+  claim every period in @periods {
+    period.before == scheduled_total(@week.office, @dates.lines, period.begins)
+  }
+  claim every index: Int, minute: Int {
+    if is_during(@periods, index, minute) {
+      @periods[index].works(minute) == is_scheduled(@week.office, @dates.lines, minute)
+    }
+  }
 
 pub spec fn Schedule.works(self, minute: Int) -> Bool {
   is_scheduled(@week.office, @dates.lines, minute)
@@ -115,4 +126,8 @@ pub fn Schedule.reaches(self, total: Int) -> Int {
   period = @periods[index]
   week = period.week else panic("the total only grows in a period that has hours")
   week.reaches(total - period.before + week.total_at(period.begins))
+}
+
+pub proof fn total_grows(schedule: Schedule, from: Int, to: Int) {
+  claim if from <= to { schedule.total(from) <= schedule.total(to) }
 }

@@ -71,6 +71,10 @@ pub fn Week.reaches(self, total: Int) -> Int {
   whole_weeks * per_week + minute
 }
 
+pub proof fn usual_total_grows(office: Office, from: Int, to: Int) {
+  claim if from <= to { usual_total(office, from) <= usual_total(office, to) }
+}
+
 proof fn next_week(office: Office, instant: Int) {
   require instant >= 0
   claim usual_total(office, instant + per_week)
