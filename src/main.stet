@@ -6,7 +6,6 @@ import system
 import time { Date }
 import ./calendar { Calendar }
 import ./comparison
-import ./dates { Dates }
 import ./due
 import ./findings { printed_lines }
 import ./legacy { Holidays }
@@ -73,7 +72,8 @@ spec fn has_all_holidays(calendar: Calendar) -> Bool {
 
 spec fn has_hours_from(file: cli.File, calendar: Calendar) -> Bool {
   any io.read_text(path, _) returned text {
-    path == file.path() and office.is_as_written(text.lines(), calendar.schedule.week.office)
+    path == file.path()
+      and office.is_as_written(text.lines(), calendar.schedule.week.office, calendar.schedule.dates)
   }
 }
 
@@ -83,12 +83,21 @@ fn read_calendar(file: cli.File) -> Calendar {
     io.read_text failed _ or office.parse failed _ or Week.of returned none
   }
 
-  hours = office.parse(io.read_text(file.path())) catch office.InvalidLine(e) {
+  given = office.parse(io.read_text(file.path())) catch office.InvalidLine(e) {
     fail BadInput { message: "{file.text()}: line {e.line_number}: {e.problem.message}" }
   }
 
-  week = Week.of(hours) else fail BadInput { message: "{file.text()}: the office never opens" }
-  calendar.with_holidays(Schedule.of(week, Dates.new()))
+  week = Week.of(given.office) else {
+    hint = if given.dates.lines.is_empty() {
+      ""
+    } else {
+      " in a usual week, and needs weekly hours"
+    }
+
+    fail BadInput { message: "{file.text()}: the office never opens{hint}" }
+  }
+
+  calendar.with_holidays(Schedule.of(week, given.dates))
 }
 
 fn day_of(date: Date) -> Day {

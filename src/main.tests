@@ -224,3 +224,117 @@ test "compare refuses days that it can't cover" with scenarios {
     expect backward.exit_code == 2 and backward.stderr.contains("--from is after --to")
   })
 }
+
+const nine_to_five =
+  "mon 09:00-17:00\ntue 09:00-17:00\nwed 09:00-17:00\nthu 09:00-17:00\nfri 09:00-17:00\n"
+
+// Gives `due` the starts that `stdout` repeats.
+fn expect_deadlines(dated: Str, promise: Str, stdout: Str) {
+  input = stdout.lines().map(line => copy line[4..20]).join("\n")
+  with_tool(() => {
+    write_file("dated", nine_to_five + dated)
+    expect run_command("due dated --within {promise}", input: input) == CommandResult { stdout }
+  })
+}
+
+test "due keeps one-off closures and openings" with scenarios {
+  dated = """
+    2022-05-30 09:00-17:00
+    2023-05-08 closed
+    2027-01-09 10:00-14:00
+    2022-06-02..2022-06-03 closed
+    """
+  stdout = """
+    fri 2022-05-27 16:00 -> mon 2022-05-30 12:00
+    wed 2022-06-01 16:00 -> mon 2022-06-06 12:00
+    fri 2023-05-05 13:00 -> fri 2023-05-05 17:00
+    fri 2023-05-05 16:00 -> tue 2023-05-09 12:00
+    fri 2027-01-08 17:00 -> sat 2027-01-09 14:00
+    sat 2027-01-09 10:01 -> mon 2027-01-11 09:01
+
+    """
+  expect_deadlines(dated, "4h", stdout)
+}
+
+test "a single date is taken as written, even on a half day or in a closed range" with scenarios {
+  dated = """
+    2027-12-24 09:00-15:00 lunch 12:00-12:30
+    2027-12-30 10:00-11:00
+    2027-12-29..2027-12-31 closed
+    2027-12-31..2028-01-04 closed
+    """
+  stdout = """
+    fri 2027-12-24 10:00 -> fri 2027-12-24 12:00
+    fri 2027-12-24 11:00 -> fri 2027-12-24 13:30
+    fri 2027-12-24 14:00 -> thu 2027-12-30 11:00
+    fri 2027-12-24 14:01 -> wed 2028-01-05 09:01
+
+    """
+  expect_deadlines(dated, "2h", stdout)
+}
+
+test "a range's hours give way to a closed range and to a holiday" with scenarios {
+  dated = """
+    2027-08-01..2027-08-31 fri closed
+    2027-07-01..2027-08-31 mon-fri 08:00-15:00 lunch 12:00-12:30
+    2027-07-01..2027-07-31 sat 09:00-11:00
+    """
+  stdout = """
+    wed 2027-06-30 16:00 -> thu 2027-07-01 11:00
+    fri 2027-07-30 13:00 -> sat 2027-07-31 11:00
+    thu 2027-08-05 15:00 -> mon 2027-08-09 12:00
+    thu 2027-08-26 14:00 -> tue 2027-08-31 11:00
+    tue 2027-08-31 14:00 -> wed 2027-09-01 12:00
+
+    """
+  expect_deadlines(dated, "4h", stdout)
+}
+
+test "a lasting change of hours still closes early on half days" with scenarios {
+  dated = """
+    half-days 13:00
+    2027-04-01..9999-12-31 thu-fri 08:00-18:00
+    """
+  stdout = """
+    wed 2027-03-31 16:00 -> thu 2027-04-01 13:00
+    fri 2027-04-02 17:00 -> mon 2027-04-05 14:00
+    thu 2027-12-23 17:00 -> fri 2027-12-24 13:00
+    fri 2027-12-24 08:00 -> wed 2027-12-29 10:00
+    thu 9999-12-30 17:00 -> fri 9999-12-31 13:00
+
+    """
+  expect_deadlines(dated, "6h", stdout)
+}
+
+test "the later of two dated lines that clash is refused" with scenarios {
+  ranges = """
+    mon-fri 09:00-17:00
+    2027-07-01..2027-07-31 mon-fri 08:00-15:00
+    2027-07-31..2027-08-31 mon-fri 08:00-14:00
+    2027-08-31..2027-09-30 tue 08:00-14:00
+    """
+  input = "2027-01-06 09:00\n"
+  with_tool(() => {
+    write_file("ranges", ranges)
+    write_file("singles", "mon-fri 09:00-17:00\n2027-02-01 closed\n2027-02-01 closed\n")
+    expect run_command("due ranges --within 1h", input: input)
+      == refusal("ranges: line 4: an earlier range gives hours to one of these dates")
+    expect run_command("due singles --within 1h", input: input)
+      == refusal("singles: line 3: a date is given twice")
+  })
+}
+
+test "dated lines don't stand in for weekly hours, or lengthen the calendar" with scenarios {
+  with_tool(() => {
+    write_file("dated", "0001-01-01..9999-12-31 mon-fri 09:00-17:00")
+    expect run_command("due dated --within 1h")
+      == refusal("dated: the office never opens in a usual week, and needs weekly hours")
+
+    write_file("gone", nine_to_five + "2027-01-07..9999-12-31 closed")
+    expect run_command("due gone --within 1h", input: "2027-01-06 16:00\n2027-01-06 16:01")
+      == CommandResult {
+        ..refusal("line 2: the deadline is after the year 9999"),
+        stdout: "wed 2027-01-06 16:00 -> wed 2027-01-06 17:00\n",
+      }
+  })
+}

@@ -1,12 +1,18 @@
-// An office's usual hours, and the file that gives them.
+// An office's usual hours, and the file that gives them and its own dates.
 
+import time { Date }
+import ./dates { DatedLine, Dates }
 import ./hours { Hours, Span, lunch_fits }
-import ./minutes { ClockTime, Weekday, clock_text }
+import ./minutes { ClockTime, Day, Weekday, clock_text }
+import ./ranges { Range }
 
 pub data Office {
   days: [Hours?; 7],  // Monday is first, and none is a day that the office doesn't open.
   half_day_closing: ClockTime,
 }
+
+// The old counter is only given `office`.
+pub data OfficeFile { office: Office, dates: Dates }
 
 const default_half_day_closing = 12 * 60
 
@@ -19,17 +25,54 @@ pub table Problem    | message: Str {
   lunch_outside      | "lunch has to begin after opening and end before closing"
   repeated_day       | "a day's hours are given twice"
   repeated_half_days | "the closing time of half days is given twice"
+  bad_date           | "expected a date that exists, such as 2027-01-06"
+  backward_range     | "a range can't end before it begins"
+  bad_single_date    | "expected a line such as 2027-01-09 10:00-14:00, or 2027-01-09 closed"
+  bad_range          | "expected a line such as 2027-07-01..2027-08-31 mon-fri 08:00-15:00, or 2027-12-29..2027-12-31 closed"
+  repeated_date      | "a date is given twice"
+  overlapping_ranges | "an earlier range gives hours to one of these dates"
 }
 
 pub data InvalidLine { line_number: Int, problem: Problem }
 
-type Line = blank | hours(Weekday, Weekday, Hours) | half_days(ClockTime)
+type Line = blank | hours(Weekday, Weekday, Hours) | half_days(ClockTime) | dated(DatedLine)
 
 spec fn span_text(span: Span) -> [u8] { clock_text(span.from) + "-" + clock_text(span.to) }
 
 spec fn spells_days(word: [u8], first: Weekday, last: Weekday) -> Bool {
   if first == last and word == first.name { return true }
   Int(first) <= Int(last) and word == first.name + "-" + last.name
+}
+
+spec fn day_text(day: Day) -> [u8] { time.date_text(minutes.date_of(day)) }
+
+spec fn spells_dates(word: [u8], first: Day, last: Day) -> Bool {
+  first <= last and word == day_text(first) + ".." + day_text(last)
+}
+
+// The words from this one on give these hours, or say that the office is closed.
+spec fn ends_with_hours(words: [[u8]], at: Size, hours: Hours?) -> Bool {
+  given = hours else return words.size == at + 1 and words[at] == "closed"
+  has_lunch_words = match given.lunch {
+    some(lunch) =>
+      words.size == at + 3 and words[at + 1] == "lunch" and words[at + 2] == span_text(lunch)
+    none => words.size == at + 1
+  }
+
+  has_lunch_words and words[at] == span_text(given.open)
+}
+
+spec fn spells_dated(words: [[u8]], dated: DatedLine) -> Bool {
+  match dated {
+    :single(day, hours) => ends_with_hours(words, 1, hours) and words[0] == day_text(day)
+    :range(range, hours) => {
+      (first, last) = range.weekdays
+      names_days = ends_with_hours(words, 2, hours) and spells_days(words[1], first, last)
+      closes_all =
+        ends_with_hours(words, 1, none) and hours is none and first is :mon and last is :sun
+      (names_days or closes_all) and spells_dates(words[0], range.first, range.last)
+    }
+  }
 }
 
 // None of Unicode's line breaks is inside it. LF isn't listed, since lines are split there.
@@ -51,14 +94,9 @@ spec fn says(line: [u8], meaning: Line) -> Bool {
     :blank => words.size == 0
     :half_days(closing) =>
       words.size == 2 and words[0] == "half-days" and words[1] == clock_text(closing)
-    :hours(first, last, hours) => {
-      has_lunch_words = match hours.lunch {
-        some(lunch) => words.size == 4 and words[2] == "lunch" and words[3] == span_text(lunch)
-        none => words.size == 2
-      }
-
-      has_lunch_words and spells_days(words[0], first, last) and words[1] == span_text(hours.open)
-    }
+    :hours(first, last, hours) =>
+      ends_with_hours(words, 1, hours) and spells_days(words[0], first, last)
+    :dated(dated) => spells_dated(words, dated)
   }
 }
 
@@ -90,12 +128,75 @@ fn parse_days(text: Str) -> (Weekday, Weekday) {
   (first, last)
 }
 
-fn parse_hours(days: Str, open_text: Str, lunch_text: Str?) -> Line {
-  (first, last) = parse_days(days)
+fn parse_hours(open_text: Str, lunch_text: Str?) -> Hours {
   open = parse_span(open_text)
   lunch: Span? = if lunch_text is some(text) { parse_span(text) } else { none }
   if not lunch_fits(open, lunch) { fail Problem.lunch_outside }
-  :hours(first, last, Hours { open, lunch })
+  Hours { open, lunch }
+}
+
+fn parse_weekly(days: Str, open: Str, lunch: Str?) -> Line {
+  (first, last) = parse_days(days)
+  :hours(first, last, parse_hours(open, lunch))
+}
+
+fn parse_date(text: Str) -> Day {
+  claim if succeeds { text == day_text(result) }
+  claim every day: Day {
+    if text == day_text(day) { succeeds and result == day }
+  }
+
+  date = Date.parse(text) else fail Problem.bad_date
+  minutes.day_of(date) else fail Problem.bad_date
+}
+
+fn parse_dates(text: Str) -> (Day, Day) {
+  claim if succeeds { spells_dates(text, result.0, result.1) }
+  claim every first: Day, last: Day {
+    if spells_dates(text, first, last) { succeeds and result == (first, last) }
+  }
+
+  (first_date, some(rest)) = text.cut('.') else fail Problem.bad_range
+  first = parse_date(first_date)
+  last = parse_date(rest.strip_prefix(".") else fail Problem.bad_range)
+  if first > last { fail Problem.backward_range }
+  (first, last)
+}
+
+// Reads the words from this one on. Returns none for "closed".
+fn parse_ending(words: [Str], at: Size, if_malformed: Problem) -> Hours? {
+  require at <= words.size
+  claim if succeeds { ends_with_hours(words, at, result) }
+  claim every hours: Hours? {
+    if ends_with_hours(words, at, hours) { succeeds and result == hours }
+  }
+
+  match words[at..] {
+    ["closed"] => none
+    [open] => parse_hours(open, none)
+    [open, "lunch", lunch] => parse_hours(open, lunch)
+    else => fail if_malformed
+  }
+}
+
+fn parse_dated(words: [Str]) -> DatedLine {
+  require words.size > 0
+  claim if succeeds { spells_dated(words, result) }
+  claim every dated: DatedLine {
+    if spells_dated(words, dated) { succeeds and result == dated }
+  }
+
+  if not words[0].has('.') {
+    return :single(parse_date(words[0]), parse_ending(words, 1, :bad_single_date))
+  }
+
+  (first, last) = parse_dates(words[0])
+  if words is [_, "closed"] {
+    return :range(Range { first, last, weekdays: (:mon, :sun) }, none)
+  }
+
+  if words.size < 3 { fail Problem.bad_range }
+  :range(Range { first, last, weekdays: parse_days(words[1]) }, parse_ending(words, 2, :bad_range))
 }
 
 // Lines are split at LF and CR LF, but an editor may also begin a new one at any of these. What
@@ -116,11 +217,13 @@ fn parse_line(line: Str) -> Line {
 
   if has_inner_break(line) { fail Problem.bad_line_ending }
   (content, _) = line.cut('#')
-  match content.words().list() {
+  words = content.words().list()
+  if words is [first, ..] and first.get(0) is some('0'..='9') { return :dated(parse_dated(words)) }
+  match words {
     [] => :blank
     ["half-days", closing] => :half_days(parse_time(closing))
-    [days, open] => parse_hours(days, open, none)
-    [days, open, "lunch", lunch] => parse_hours(days, open, lunch)
+    [days, open] => parse_weekly(days, open, none)
+    [days, open, "lunch", lunch] => parse_weekly(days, open, lunch)
     else => fail Problem.bad_line
   }
 }
@@ -143,10 +246,19 @@ spec fn is_about_half_days(line: [u8]) -> Bool {
   any closing: ClockTime { says(line, :half_days(closing)) }
 }
 
-// The two lines give the same day's hours, or both say when half days close.
+spec fn dates_clash(line: [u8], other: [u8]) -> Bool {
+  any dated: DatedLine, other_dated: DatedLine {
+    says(line, :dated(dated))
+      and says(other, :dated(other_dated))
+      and dates.clash(dated, other_dated)
+  }
+}
+
+// The two lines give the same weekday's or date's hours, or both say when half days close.
 spec fn clash(line: [u8], other: [u8]) -> Bool {
   (is_about_half_days(line) and is_about_half_days(other))
     or any day in 0..7 { is_about_day(line, day) and is_about_day(other, day) }
+    or dates_clash(line, other)
 }
 
 // Each day has just the hours that a line gives it, and is shut if none does.
@@ -158,10 +270,21 @@ spec fn are_days_as_written(lines: [Str], days: [Hours?; 7]) -> Bool {
   }
 }
 
+// It has just the dated lines that are written, and no two of those clash.
+spec fn are_dates_as_written(lines: [Str], given: [DatedLine]) -> Bool {
+  (every dated: DatedLine {
+    given.has(dated) == any line in lines { says(line, :dated(dated)) }
+  })
+    and every j in 0..lines.size {
+      every i in 0..j { not dates_clash(lines[i], lines[j]) }
+    }
+}
+
 // The office is the one that these lines describe, and no line is ignored.
-pub spec fn is_as_written(lines: [Str], office: Office) -> Bool {
+pub spec fn is_as_written(lines: [Str], office: Office, dates: Dates) -> Bool {
   (every line in lines { is_valid(line) })
     and are_days_as_written(lines, office.days)
+    and are_dates_as_written(lines, dates.lines)
     and (every line in lines {
       if is_about_half_days(line) { says(line, :half_days(office.half_day_closing)) }
     })
@@ -174,17 +297,18 @@ spec fn is_at_fault(lines: [Str], index: Int) -> Bool {
   not is_valid(line) or any earlier in lines[..index] { clash(earlier, line) }
 }
 
-pub fn parse(text: Str) -> Office {
-  claim if succeeds { is_as_written(text.lines(), result) }
+pub fn parse(text: Str) -> OfficeFile {
+  claim if succeeds { is_as_written(text.lines(), result.office, result.dates) }
 
   claim if fails InvalidLine { line_number, .. } { is_at_fault(text.lines(), line_number - 1) }
 
-  var days: [Hours?; 7] = [none; 7], half_day_closing: ClockTime? = none
+  var days: [Hours?; 7] = [none; 7], half_day_closing: ClockTime? = none, dates = Dates.new()
   lines = text.lines()
   for index, line in lines {
     // No earlier line was ignored, and the hours so far are just the ones that they give.
     invariant every done in lines[..index] { is_valid(done) }
     invariant are_days_as_written(lines[..index], days)
+    invariant are_dates_as_written(lines[..index], dates.lines)
     invariant every closing: ClockTime {
       (half_day_closing == closing)
         == any done in lines[..index] { says(done, :half_days(closing)) }
@@ -225,8 +349,13 @@ pub fn parse(text: Str) -> Office {
 
         half_day_closing = closing
       }
+      :dated(dated) => if not dates.add(dated) {
+        problem: Problem = if dated is :single(_, _) { :repeated_date } else { :overlapping_ranges }
+        fail InvalidLine { line_number, problem }
+      }
     }
   }
 
-  Office { days, half_day_closing: half_day_closing else default_half_day_closing }
+  office = Office { days, half_day_closing: half_day_closing else default_half_day_closing }
+  OfficeFile { office, dates }
 }

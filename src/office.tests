@@ -1,14 +1,15 @@
+import ./plain_dates { Sketch, dates_of }
 import ./samples
 
 test "each day gets the hours of its line" {
   long = Hours { open: Span { from: 540, to: 1050 }, lunch: Span { from: 750, to: 810 } }
   short = Hours { open: Span { from: 0, to: 1440 }, lunch: none }
   text = "sun 00:00-24:00 # all day\r\n\n\thalf-days 13:00\ntue-thu  09:00-17:30 lunch 12:30-13:30"
-  expect parse(text)
+  expect parse(text).office
     == Office { days: [none, long, long, long, none, none, short], half_day_closing: 780 }
 }
 
-expect parse("mon 09:00-17:00").half_day_closing == 720
+expect parse("mon 09:00-17:00").office.half_day_closing == 720
 
 // The lines are in reverse order, and may have comments and either line ending.
 test "any office reads back from the way that it's written" (
@@ -18,7 +19,7 @@ test "any office reads back from the way that it's written" (
 ) {
   ending = (if has_comments { "\t# mon 09:00-17:00" } else { "" })
     + if uses_crlf { "\r\n" } else { "\n" }
-  expect parse(samples.text_of(office).lines().reversed().join(ending)) == office
+  expect parse(samples.text_of(office).lines().reversed().join(ending)).office == office
 }
 
 // Every line ending that Unicode has. An editor may begin a new line at any of them.
@@ -47,7 +48,7 @@ test "however its lines end, an office is read whole or refused where they're ru
 
   match refused_line {
     some(number) => expect parse(text) fails InvalidLine { line_number: (number), .. }
-    none => expect parse(text) == office
+    none => expect parse(text).office == office
   }
 }
 
@@ -78,4 +79,68 @@ test problem_in {
   "sat 09:00-12:00"                   => :repeated_day
   "fri-sun 09:00-17:00"               => :repeated_day
   "half-days 11:00"                   => :repeated_half_days
+}
+
+fn problem_in_dated(line: Str) -> Problem? {
+  _ = parse("2027-02-01 closed\n2027-07-01..2027-07-31 mon-fri 08:00-15:00\n{line}") catch e {
+    expect e.line_number == 3
+    return e.problem
+  }
+
+  none
+}
+
+test problem_in_dated {
+  "2028-02-29\tclosed# leap day"               => none
+  "0001-01-01..9999-12-31 closed"              => none
+  "2027-02-01..2027-02-01 closed"              => none
+  "2027-07-01..2027-07-01 fri 09:00-10:00"     => none
+  "2027-07-31..2027-08-31 mon-sun 09:00-10:00" => none
+  "2027-07-30..2027-08-31 mon-sun 09:00-10:00" => :overlapping_ranges
+  "2027-07-01..2027-07-31 mon-fri 08:00-15:00" => :overlapping_ranges
+  "0001-01-01..9999-12-31 wed 09:00-10:00"     => :overlapping_ranges
+  "2027-02-01 closed"                          => :repeated_date
+  "2027-02-01 09:00-10:00"                     => :repeated_date
+  "2027-02-29 closed"                          => :bad_date
+  "0000-12-31 closed"                          => :bad_date
+  "2027-2-2 closed"                            => :bad_date
+  "2027-02-02.. closed"                        => :bad_date
+  "2027-02-02...2027-02-03 closed"             => :bad_date
+  "2027-02-02..10000-01-01 closed"             => :bad_date
+  "2027-02-03..2027-02-02 closed"              => :backward_range
+  "2027-02-02"                                 => :bad_single_date
+  "2027-02-02 tue closed"                      => :bad_single_date
+  "2027-02-02 tue 09:00-10:00"                 => :bad_single_date
+  "2027-02-02 .. 2027-02-03 closed"            => :bad_single_date
+  "2027-02-02.2027-02-03 closed"               => :bad_range
+  "2027-02-02..2027-02-03"                     => :bad_range
+  "2027-02-02..2027-02-03 tue"                 => :bad_range
+  "2027-02-02..2027-02-03 09:00-10:00"         => :bad_range
+  "2027-02-02..2027-02-03 fri-mon closed"      => :bad_days
+  "2027-02-02..2027-02-03 09:00-17:00 lunch 12:00-13:00" => :bad_days
+  "2027-02-02 closed lunch 12:00-13:00"        => :bad_span
+  "2027-02-02 09:00-12:00 lunch 12:00-13:00"   => :lunch_outside
+}
+
+fn text_of(dated: DatedLine) -> Text {
+  (days, hours) = match dated {
+    :single(day, given) => ("{minutes.date_of(day)}", given)
+    :range(range, given) => {
+      (first, last) = range.weekdays
+      (
+        "{minutes.date_of(range.first)}..{minutes.date_of(range.last)} {first.name}-{last.name}",
+        given,
+      )
+    }
+  }
+
+  "{days} {hours.map(open => samples.hours_text(open)) else "closed"}"
+}
+
+test "any dated lines read back from the way that they're written" (
+  sketches: List<Sketch>,
+  day: Day,
+) {
+  lines = dates_of(sketches, min(day, samples.day("9999-12-04"))).lines
+  expect parse(lines.map(dated => text_of(dated)).join(" # closed\n")).dates.lines == lines
 }

@@ -1,9 +1,9 @@
 // Values that several modules' tests share.
 
 import ./calendar { Calendar }
-import ./dates { Dates }
+import ./hours { Hours }
 import ./minutes { Day, Minute, per_day }
-import ./office { Office }
+import ./office { Office, OfficeFile }
 import ./schedule { Schedule }
 import ./week { Week }
 
@@ -13,20 +13,26 @@ pub const office_text = """
   half-days 12:00
   """
 
-pub fn office_of(text: Str) -> Office {
+fn file_of(text: Str) -> OfficeFile {
   office.parse(text) catch _ { panic("bad sample office") }
 }
 
+pub fn office_of(text: Str) -> Office { file_of(text).office }
+
 fn clock(time: Int) -> Text { "{(time / 60).zero_pad(2)}:{(time % 60).zero_pad(2)}" }
+
+pub fn hours_text(hours: Hours) -> Text {
+  open = "{clock(hours.open.from)}-{clock(hours.open.to)}"
+  lunch = hours.lunch else return open
+  "{open} lunch {clock(lunch.from)}-{clock(lunch.to)}"
+}
 
 // The file that gives these hours.
 pub fn text_of(office: Office) -> Text {
   var text = "half-days {clock(office.half_day_closing)}\n"
   for day, name in ["mon", "tue", "wed", "thu", "fri", "sat", "sun"] {
     hours = office.days[day] else continue
-    text.add("{name} {clock(hours.open.from)}-{clock(hours.open.to)}")
-    if hours.lunch is some(lunch) { text.add(" lunch {clock(lunch.from)}-{clock(lunch.to)}") }
-    text.add("\n")
+    text.add("{name} {hours_text(hours)}\n")
   }
 
   text
@@ -37,7 +43,7 @@ pub fn at(text: Str) -> Minute { minutes.parse_start(text) else panic("bad sampl
 pub fn day(date: Str) -> Day { at("{date} 00:00") / per_day }
 
 pub fn schedule_of(text: Str) -> Schedule {
-  Schedule.of(Week.of(office_of(text)) else panic("it never opens"), Dates.new())
+  Schedule.of(Week.of(office_of(text)) else panic("it never opens"), file_of(text).dates)
 }
 
 // It has the real holidays of 2026 to 2029.
