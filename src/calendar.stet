@@ -1,7 +1,7 @@
 // The new method. A deadline is where the running total of working minutes has grown by the promise
 // since the start. That total is the schedule's, less what holidays and half days have taken.
 
-import ./dates { is_single_date }
+import ./dates { Dates, is_single_date }
 import ./legacy { Holiday, Holidays, Kind, Year }
 import ./minutes { Count, Day, Deadline, Minute, Promise, end_of_calendar, per_day }
 import ./schedule { Schedule, total_grows }
@@ -87,6 +87,14 @@ pub fn with_holidays(take schedule: Schedule, first: Year = 1, last: Year = 9999
   })
 
   Calendar.of(schedule, days_off)
+}
+
+// The calendar that the old counter knows.
+pub fn Calendar.without_dates(self) -> Calendar {
+  claim result.schedule.week == @schedule.week and result.days_off == @days_off
+  claim result.schedule.dates.lines.size == 0
+
+  Calendar.of(Schedule.of(@schedule.week, Dates.new()), @days_off)
 }
 
 // Returns none for an ordinary day.

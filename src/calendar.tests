@@ -1,4 +1,4 @@
-import ./dates { DatedLine, Dates }
+import ./dates { DatedLine }
 import ./office { Office }
 import ./plain_dates { Sketch, dates_of, plain_hours }
 import ./samples { office_text, schedule_of }

@@ -11,6 +11,7 @@ pub table Cause     | is_deliberate: Bool | title: Str {
   lunch_rollover    | true                | "a deadline at the start of lunch no longer rolls over"
   holiday_start     | false               | "the old counter works through a holiday that it starts on"
   half_day_start    | false               | "the old counter works all of a half day that it starts on"
+  office_dates      | false               | "the old counter doesn't know the office's own dates"
   unexplained       | false               | "no known cause gives the old counter's deadline"
 }
 
@@ -43,8 +44,8 @@ fn due_if_first_day_is_ordinary(calendar: Calendar, start: Minute, promise: Prom
   due
 }
 
-// Returns none if the two agree.
-pub fn cause_of(calendar: Calendar, promise: Promise, answers: Answers) -> Cause? {
+// The cause in a calendar that has no dated lines. Returns none if the two agree.
+fn cause_of(calendar: Calendar, promise: Promise, answers: Answers) -> Cause? {
   proved require calendar.working_minutes(answers.start, answers.new_due) == promise
   proved require calendar.works(answers.new_due - 1)
   claim (result is none) == (answers.old_due == answers.new_due)
@@ -80,8 +81,60 @@ pub fn cause_of(calendar: Calendar, promise: Promise, answers: Answers) -> Cause
   }
 }
 
+// A cause that fits is given exactly when the deadlines differ, and only the rollover is called
+// deliberate.
+spec fn is_undated_cause(
+  undated: Calendar,
+  promise: Promise,
+  answers: Answers,
+  cause: Cause?,
+) -> Bool {
+  undated.working_minutes(answers.start, answers.new_due) == promise
+    and undated.works(answers.new_due - 1)
+    and (cause is none) == (answers.old_due == answers.new_due)
+    and (cause is some(found) and found.is_deliberate) == is_rollover(undated, answers)
+    and if cause is some(named) { fits(undated, promise, answers, named) }
+}
+
+// A disagreement keeps the cause that it would have with no dated lines, if they don't move its
+// deadline or it would be unexplained. Any other is put down to them.
+pub spec fn is_cause(undated: Calendar, promise: Promise, answers: Answers, cause: Cause?) -> Bool {
+  if answers.old_due == answers.new_due { return cause is none }
+  any due: Deadline, without: Cause? {
+    is_undated_cause(undated, promise, Answers { ..answers, new_due: due }, without)
+      and if due == answers.new_due or without == :unexplained {
+        cause == without
+      } else {
+        cause == :office_dates
+      }
+  }
+}
+
+// `undated` is the office's calendar without its dated lines, and has to have a deadline for this
+// start. Returns none if the two agree.
+pub fn cause_with_dates(undated: Calendar, promise: Promise, answers: Answers) -> Cause? {
+  claim is_cause(undated, promise, answers, result)
+  claim (result is none) == (answers.old_due == answers.new_due)
+
+  // The office's dates are never an excuse for an answer that the old counter shouldn't have given.
+  claim if result == :office_dates { is_known_answer(undated, promise, answers) }
+
+  if answers.old_due == answers.new_due { return none }
+  due = undated.deadline(answers.start, promise) else panic("a later start's deadline fits")
+  without = cause_of(undated, promise, Answers { ..answers, new_due: due })
+  if due == answers.new_due or without == :unexplained { without } else { :office_dates }
+}
+
+// The old counter gave the promised minutes by the hours that it knows, or made its known fault.
+spec fn is_known_answer(undated: Calendar, promise: Promise, answers: Answers) -> Bool {
+  due = answers.old_due else return false
+  is_counted_with_fault(undated, answers.start, promise, due)
+    or (undated.working_minutes(answers.start, due) == promise
+      and (undated.works(due - 1) or undated.works(due)))
+}
+
 // The new deadline is when the office shuts, and the old one is when it next opens.
-pub spec fn is_rollover(calendar: Calendar, answers: Answers) -> Bool {
+spec fn is_rollover(calendar: Calendar, answers: Answers) -> Bool {
   opening = answers.old_due else return false
   answers.new_due < opening
     and calendar.working_minutes(answers.new_due, opening) == 0
@@ -121,8 +174,8 @@ proof fn fault_gives_one_deadline(
   counts_add_up(calendar, midnight, later)
 }
 
-// What has to be true of a disagreement for it to be put down to this cause.
-pub spec fn fits(calendar: Calendar, promise: Promise, answers: Answers, cause: Cause) -> Bool {
+// What has to be true of a disagreement for it to be put down to this cause, with no dated lines.
+spec fn fits(calendar: Calendar, promise: Promise, answers: Answers, cause: Cause) -> Bool {
   old_due = answers.old_due else return cause is :unexplained
   start_day = answers.start / per_day
   due_day = (answers.new_due - 1) / per_day
@@ -136,6 +189,7 @@ pub spec fn fits(calendar: Calendar, promise: Promise, answers: Answers, cause: 
     :holiday_start => is_faulty and calendar.days_off.has(DayOff { day: start_day, kind: :holiday })
     :half_day_start =>
       is_faulty and calendar.days_off.has(DayOff { day: start_day, kind: :half_day })
+    :office_dates => false
     :unexplained => not (is_faulty and any off in calendar.days_off { off.day == start_day })
   }
 }

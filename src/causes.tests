@@ -1,7 +1,8 @@
 import ./dates { Dates }
 import ./legacy
 import ./office { Office }
-import ./samples { at, sample_calendar }
+import ./plain_dates { Sketch, dates_of }
+import ./samples { at, office_text, sample_calendar }
 import ./schedule { Schedule }
 import ./week { Week }
 
@@ -11,7 +12,11 @@ fn answers_for(calendar: Calendar, start: Minute, promise: Promise, old_due: Min
 
 fn real_cause(calendar: Calendar, start: Minute, promise: Promise) -> Cause? {
   old_due = legacy.deadline(calendar.schedule.week.office, start, promise)
-  cause_of(calendar, promise, answers_for(calendar, start, promise, old_due))
+  cause_with_dates(
+    calendar.without_dates(),
+    promise,
+    answers_for(calendar, start, promise, old_due),
+  )
 }
 
 fn cause_at(start: Str, promise: Promise) -> Cause? {
@@ -33,7 +38,11 @@ test cause_at {
 
 fn cause_if_old_says(start: Str, old_due: Str) -> Cause? {
   calendar = sample_calendar()
-  cause_of(calendar, 60, answers_for(calendar, at(start), 60, minutes.parse_start(old_due)))
+  cause_with_dates(
+    calendar.without_dates(),
+    60,
+    answers_for(calendar, at(start), 60, minutes.parse_start(old_due)),
+  )
 }
 
 // An answer that's only close to a known cause isn't put down to it.
@@ -49,13 +58,35 @@ test cause_if_old_says {
 
 test "in any office, the known causes explain all that the old counter does" (
   office: Office,
+  sketches: List<Sketch>,
   offset: u8,
   length: u16,
 ) {
   week = Week.of(office) else return
   promise = 1 + Int(length) % (3 * week.total_at(minutes.per_week))
-  christmas = calendar.with_holidays(Schedule.of(week, Dates.new()), 2027, 2028)
-  for start in at("2027-12-23 00:00") + offset..at("2028-01-05 00:00") by 131 {
-    expect real_cause(christmas, start, promise) != :unexplained
+  for dates in [Dates.new(), dates_of(sketches, samples.day("2027-12-20"))] {
+    christmas = calendar.with_holidays(Schedule.of(week, dates), 2027, 2028)
+    for start in at("2027-12-23 00:00") + offset..at("2028-01-05 00:00") by 131 {
+      expect real_cause(christmas, start, promise) != :unexplained
+    }
   }
+}
+
+fn dated_cause_if_old_says(start: Str, old_due: Str) -> Cause? {
+  calendar = sample_calendar("{office_text}\n2027-01-07 closed\n2027-01-01 09:00-11:00")
+  answers = answers_for(calendar, at(start), 60, minutes.parse_start(old_due))
+  cause_with_dates(calendar.without_dates(), 60, answers)
+}
+
+// An answer that would be a rollover if the old counter knew of the closed day is unexplained.
+test dated_cause_if_old_says {
+  "2027-01-06 16:30", "2027-01-07 09:00" => :closing_rollover
+  "2027-01-06 16:30", "2027-01-08 09:00" => :unexplained
+  "2027-01-06 16:31", "2027-01-07 09:01" => :office_dates
+  "2027-01-06 16:31", "2027-01-07 09:02" => :unexplained
+  "2027-01-06 16:31", "no answer"        => :unexplained
+  "2027-01-07 11:30", "2027-01-07 13:30" => :office_dates
+  "2027-01-01 09:00", "2027-01-01 10:00" => none
+  "2027-01-01 10:30", "2027-01-01 11:30" => :office_dates
+  "2027-01-01 11:00", "2027-01-01 12:00" => :holiday_start
 }

@@ -11,16 +11,13 @@ pub data Request { first_day: Day, last_day: Day, promise: Promise, lists_all: B
 
 pub data PastCalendar {}
 
-// The new deadline is right, a cause that fits is given exactly when the old one differs, and only
-// the rollover is called deliberate.
+// The new deadline is right, and so is the cause, which is given exactly when the old one differs.
 spec fn is_judged_rightly(calendar: Calendar, promise: Promise, outcome: Outcome) -> Bool {
   answers = outcome.answers
   calendar.working_minutes(answers.start, answers.new_due) == promise
     and calendar.works(answers.new_due - 1)
     and (outcome.cause is none) == (answers.old_due == answers.new_due)
-    and (outcome.cause is some(cause) and cause.is_deliberate)
-      == causes.is_rollover(calendar, answers)
-    and if outcome.cause is some(named) { causes.fits(calendar, promise, answers, named) }
+    and causes.is_cause(calendar.without_dates(), promise, answers, outcome.cause)
 }
 
 // Each answer that the old counter has given has its own outcome.
@@ -62,10 +59,21 @@ pub spec fn is_complete(calendar: Calendar, request: Request, findings: Findings
     and covers(calendar, request.promise, findings.outcomes, from, to)
 }
 
-// From the request's last minute, the promise would use up all the working time that's left.
+// From the request's last minute, the promise would use up all the working time that's left, with
+// the office's dates or without them.
 pub spec fn runs_past_calendar(calendar: Calendar, request: Request) -> Bool {
   last_start = (request.last_day + 1) * per_day - 1
   calendar.working_minutes(last_start, end_of_calendar) <= request.promise
+    or calendar.without_dates().working_minutes(last_start, end_of_calendar) <= request.promise
+}
+
+// Whether this start's deadline fits in the calendar, even after it has rolled over.
+fn has_room(calendar: Calendar, start: Minute, promise: Promise) -> Bool {
+  claim result == (calendar.working_minutes(start, end_of_calendar) > promise)
+
+  rolled_over = calendar.working_minute_after(calendar.total_at(start) + promise)
+  proof counts_add_up(calendar, rolled_over + 1, end_of_calendar)
+  rolled_over < end_of_calendar
 }
 
 pub fn run(calendar: Calendar, request: Request) -> Findings {
@@ -73,12 +81,11 @@ pub fn run(calendar: Calendar, request: Request) -> Findings {
   claim fails == runs_past_calendar(calendar, request)
 
   promise = request.promise
-
-  // The last start's deadline has to fit in the calendar, even after it has rolled over.
+  undated = calendar.without_dates()
   last_start = (request.last_day + 1) * per_day - 1
-  rolled_over = calendar.working_minute_after(calendar.total_at(last_start) + promise)
-  proof counts_add_up(calendar, rolled_over + 1, end_of_calendar)
-  if rolled_over >= end_of_calendar { fail PastCalendar {} }
+  if not (has_room(calendar, last_start, promise) and has_room(undated, last_start, promise)) {
+    fail PastCalendar {}
+  }
 
   var findings = Findings.new(request.lists_all)
   spec from = request.first_day * per_day
@@ -97,7 +104,7 @@ pub fn run(calendar: Calendar, request: Request) -> Findings {
       new_due = calendar.deadline(start, promise) else panic("a later start's deadline fits")
       old_due = legacy.deadline(calendar.schedule.week.office, start, promise)
       answers = Answers { start, old_due, new_due }
-      cause = causes.cause_of(calendar, promise, answers)
+      cause = causes.cause_with_dates(undated, promise, answers)
 
       // Settling this outcome by itself keeps the proof quick.
       prove is_judged_rightly(calendar, promise, Outcome { answers, cause })

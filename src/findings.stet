@@ -65,8 +65,10 @@ pub fn Findings.has_unexplained(self) -> Bool {
 fn heading(cause: Cause) -> Str {
   claim (result == "Deliberate change") == cause.is_deliberate
   claim (result == "Unexplained") == (cause is :unexplained)
+  claim (result == "Office dates") == (cause is :office_dates)
 
   if cause.is_deliberate { return "Deliberate change" }
+  if cause is :office_dates { return "Office dates" }
   if cause is :unexplained { "Unexplained" } else { "Old fault" }
 }
 

@@ -338,3 +338,49 @@ test "dated lines don't stand in for weekly hours, or lengthen the calendar" wit
       }
   })
 }
+
+test "compare puts a deadline that a dated line moved under the office's dates" with scenarios {
+  stdout = """
+    Compared 15 starts. The methods disagree at 9.
+
+    Deliberate change: a deadline at closing time no longer rolls over (1 start)
+      start fri 2023-05-05 16:00  old mon 2023-05-08 09:00  new fri 2023-05-05 17:00
+
+    Office dates: the old counter doesn't know the office's own dates (8 starts)
+      start fri 2023-05-05 16:01  old mon 2023-05-08 09:01  new tue 2023-05-09 09:01
+      start fri 2023-05-05 16:59  old mon 2023-05-08 09:59  new tue 2023-05-09 09:59
+      start fri 2023-05-05 17:00  old mon 2023-05-08 10:00  new tue 2023-05-09 10:00
+      start fri 2023-05-05 17:01  old mon 2023-05-08 10:00  new tue 2023-05-09 10:00
+      start mon 2023-05-08 08:59  old mon 2023-05-08 10:00  new tue 2023-05-09 10:00
+      start mon 2023-05-08 09:00  old mon 2023-05-08 10:00  new tue 2023-05-09 10:00
+      start mon 2023-05-08 09:01  old mon 2023-05-08 10:01  new tue 2023-05-09 10:00
+      start mon 2023-05-08 16:59  old tue 2023-05-09 09:59  new tue 2023-05-09 10:00
+
+    """
+  with_tool(() => {
+    write_file("dated", nine_to_five + "2023-05-08 closed")
+    expect run_command("compare dated --within 1h --from 2023-05-05 --to 2023-05-08 --all")
+      == CommandResult { stdout }
+  })
+}
+
+test "the office's dates don't hide an unexplained disagreement" with scenarios {
+  OldCounter.add_working_minutes.answer_next(none)
+  with_tool(() => {
+    write_file("dated", nine_to_five + "2023-05-08 closed")
+    result = run_command("compare dated --within 1h --from 2023-05-08 --to 2023-05-08")
+    (before, after) = result.stdout.cut_text("Unexplained: ")
+    expect result.exit_code == 1 and before.contains("own dates (3 starts)")
+    expect after is some(rest) and rest.contains("start mon 2023-05-08 08:59  old none")
+  })
+}
+
+test "compare refuses days from which either method runs past the year 9999" with scenarios {
+  dated = each("9999-12-31 00:00-24:00", "9999-12-30..9999-12-31 closed")
+  day = if dated.ends_with("closed") { "9999-12-29" } else { "9999-12-30" }
+  with_tool(() => {
+    write_file("dated", nine_to_five + dated)
+    expect run_command("compare dated --within 4h --from {day} --to {day}")
+      == refusal("the deadlines run past the year 9999")
+  })
+}
