@@ -3,7 +3,7 @@
 
 import ./dates { Dates, is_single_date }
 import ./legacy { Holiday, Holidays, Kind, Year }
-import ./minutes { Count, Day, Deadline, Minute, Promise, end_of_calendar, per_day }
+import ./minutes { ClockTime, Count, Day, Deadline, Minute, Promise, end_of_calendar, per_day }
 import ./schedule { Schedule, total_grows }
 
 // A holiday or a half day.
@@ -105,6 +105,20 @@ pub fn Calendar.kind_of(self, day: Int) -> Kind? {
 
   off = try @days_off.get(@days_off.partition_point(earlier => earlier.day < day))
   if off.day == day { off.kind } else { none }
+}
+
+// The time from which a holiday or a half day shuts the office on this day, or else 24:00.
+pub fn Calendar.shut_from(self, day: Int) -> ClockTime {
+  claim every minute in day * per_day..(day + 1) * per_day {
+    @works(minute) == (@schedule.works(minute) and minute < day * per_day + result)
+  }
+
+  if @schedule.dates.has_single(day) { return per_day }
+  match @kind_of(day) {
+    some(:holiday) => 0
+    some(:half_day) => @schedule.week.office.half_day_closing
+    none => per_day
+  }
 }
 
 // The working minutes before this instant.

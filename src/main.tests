@@ -384,3 +384,27 @@ test "compare refuses days from which either method runs past the year 9999" wit
       == refusal("the deadlines run past the year 9999")
   })
 }
+
+test "compare tries the openings and closings that a dated line gives" with scenarios {
+  stdout = """
+    Compared 15 starts. The methods disagree at 11.
+
+    Old fault: the old counter works through a holiday that it starts on (4 starts)
+      start mon 2027-05-03 08:59  old mon 2027-05-03 10:00  new tue 2027-05-04 10:00
+      start mon 2027-05-03 09:00  old mon 2027-05-03 10:00  new tue 2027-05-04 10:00
+      start mon 2027-05-03 09:01  old mon 2027-05-03 10:01  new tue 2027-05-04 10:00
+      and 1 more
+
+    Office dates: the old counter doesn't know the office's own dates (7 starts)
+      start sat 2027-05-01 09:59  old tue 2027-05-04 10:00  new sat 2027-05-01 11:00
+      start sat 2027-05-01 10:00  old tue 2027-05-04 10:00  new sat 2027-05-01 11:00
+      start sat 2027-05-01 10:01  old tue 2027-05-04 10:00  new sat 2027-05-01 11:01
+      and 4 more
+
+    """
+  with_tool(() => {
+    write_file("dated", nine_to_five + "2027-05-01 10:00-14:00")
+    expect run_command("compare dated --within 1h --from 2027-05-01 --to 2027-05-03")
+      == CommandResult { stdout }
+  })
+}

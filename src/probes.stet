@@ -9,7 +9,8 @@ spec fn closes_at(calendar: Calendar, instant: Int) -> Bool {
   calendar.works(instant - 1) and not calendar.works(instant)
 }
 
-// A day off keeps its usual edges, since a method that overlooks it goes wrong at those.
+// A day off or a changed day keeps its weekly edges, since a method that overlooks it goes wrong at
+// those.
 spec fn is_opening_edge(calendar: Calendar, instant: Int) -> Bool {
   office = calendar.schedule.week.office
   (not calendar.works(instant - 1) and calendar.works(instant))
@@ -41,7 +42,31 @@ pub spec fn is_worth_trying(calendar: Calendar, promise: Promise, start: Minute)
     or any closing: Deadline { is_due_near(calendar, promise, start, closing) }
 }
 
-fn edges_on(calendar: Calendar, day: Int) -> List<Int> {
+// The times of day at which the old counter may take the office to open or shut.
+fn weekly_times(calendar: Calendar, day: Size) -> List<Int> {
+  office = calendar.schedule.week.office
+  hours = office.days[day % 7] else return []
+  var clock_times: List<Int> = [hours.open.from, hours.open.to]
+  if hours.lunch is some(lunch) { clock_times.extend([lunch.from, lunch.to]) }
+  if calendar.kind_of(day) == :half_day { clock_times.push(office.half_day_closing) }
+  clock_times
+}
+
+// The times of day at which it really does.
+fn actual_times(calendar: Calendar, day: Size) -> List<Int> {
+  schedule = calendar.schedule
+  hours = schedule.dates.hours_on(day, schedule.week.office.days[day % 7]) else return []
+  shuts = calendar.shut_from(day)
+  if shuts <= hours.open.from { return [] }
+  closing = min(hours.open.to, shuts)
+  match hours.lunch {
+    some(lunch) if lunch.to < closing => [hours.open.from, lunch.from, lunch.to, closing]
+    some(lunch) => [hours.open.from, min(lunch.from, closing)]
+    none => [hours.open.from, closing]
+  }
+}
+
+fn edges_on(calendar: Calendar, day: Size) -> List<Int> {
   claim every edge in day * per_day..(day + 1) * per_day {
     if day >= 0 and is_opening_edge(calendar, edge) { result.has(edge) }
   }
@@ -50,11 +75,8 @@ fn edges_on(calendar: Calendar, day: Int) -> List<Int> {
     if day >= 0 and is_closing_edge(calendar, edge) { result.has(edge) }
   }
 
-  office = calendar.schedule.week.office
-  hours = office.days[day % 7] else return []
-  var clock_times: List<Int> = [hours.open.from, hours.open.to]
-  if hours.lunch is some(lunch) { clock_times.extend([lunch.from, lunch.to]) }
-  if calendar.kind_of(day) == :half_day { clock_times.push(office.half_day_closing) }
+  var clock_times = weekly_times(calendar, day)
+  for actual in actual_times(calendar, day) { clock_times.push_unique(actual) }
   clock_times.map(clock_time => day * per_day + clock_time)
 }
 
@@ -70,6 +92,26 @@ fn edges_between(calendar: Calendar, first_day: Int, last_day: Int) -> List<Int>
 
   var edges = List<Int>()
   for day in first_day..last_day + 1 { edges.append(edges_on(calendar, day)) }
+
+  edges
+}
+
+// The edges of the days on which the running total reaches any of these values. It jumps the days
+// between those, since a closed range may last for centuries.
+fn edges_of_totals(calendar: Calendar, first: Int, last: Int) -> List<Int> {
+  require first > 0
+  claim every closing: Deadline {
+    if closes_at(calendar, closing) and first <= calendar.working_minutes(0, closing) <= last {
+      result.has(closing)
+    }
+  }
+
+  var edges = List<Int>(), total = first
+  while total <= last {
+    day = (calendar.reaches(total) - 1) / per_day
+    edges.append(edges_on(calendar, day))
+    total = calendar.total_at((day + 1) * per_day) + 1
+  }
 
   edges
 }
@@ -115,9 +157,7 @@ fn starts_due_near_edges(calendar: Calendar, day: Day, promise: Promise) -> List
 
   before = calendar.total_at(day * per_day)
   after = calendar.total_at((day + 1) * per_day)
-  first_due = calendar.reaches(max(before + promise - 1, 1))
-  last_due = calendar.reaches(after + promise)
-  edges = edges_between(calendar, (first_due - 1) / per_day, (last_due - 1) / per_day)
+  edges = edges_of_totals(calendar, max(before + promise - 1, 1), after + promise)
   totals = with_neighbors(edges.map(edge => calendar.total_at(edge) - promise))
 
   // Such a start's closing is one of those edges, so the start's total is one of those totals.
@@ -130,10 +170,8 @@ fn starts_due_near_edges(calendar: Calendar, day: Day, promise: Promise) -> List
     counts_add_up(calendar, day * per_day, start)
     counts_add_up(calendar, start + 1, (day + 1) * per_day)
     counts_add_up(calendar, start, closing)
-    counts_add_up(calendar, closing, first_due - 1)
-    counts_add_up(calendar, last_due, closing - 1)
     prove if start / per_day == day and is_due_near(calendar, promise, start, closing) {
-      first_due <= closing <= last_due and edges.has(closing)
+      edges.has(closing)
     }
   }
 
