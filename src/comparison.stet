@@ -13,6 +13,7 @@ pub data PastCalendar {}
 
 // The new deadline is right, and so is the cause, which is given exactly when the old one differs.
 spec fn is_judged_rightly(calendar: Calendar, promise: Promise, outcome: Outcome) -> Bool {
+  opaque
   answers = outcome.answers
   calendar.working_minutes(answers.start, answers.new_due) == promise
     and calendar.works(answers.new_due - 1)

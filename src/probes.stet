@@ -44,6 +44,19 @@ pub spec fn is_worth_trying(calendar: Calendar, promise: Promise, start: Minute)
 
 // The times of day at which the old counter may take the office to open or shut.
 fn weekly_times(calendar: Calendar, day: Size) -> List<Int> {
+  spec weekly = calendar.schedule.week.office
+  claim every edge in day * per_day..(day + 1) * per_day {
+    if not usually_works(weekly, edge - 1) and usually_works(weekly, edge) {
+      result.has(edge - day * per_day)
+    }
+  }
+
+  claim every edge in day * per_day + 1..=(day + 1) * per_day {
+    if usually_works(weekly, edge - 1) and not usually_works(weekly, edge) {
+      result.has(edge - day * per_day)
+    }
+  }
+
   office = calendar.schedule.week.office
   hours = office.days[day % 7] else return []
   var clock_times: List<Int> = [hours.open.from, hours.open.to]
@@ -54,6 +67,14 @@ fn weekly_times(calendar: Calendar, day: Size) -> List<Int> {
 
 // The times of day at which it really does.
 fn actual_times(calendar: Calendar, day: Size) -> List<Int> {
+  claim every edge in day * per_day..(day + 1) * per_day {
+    if not calendar.works(edge - 1) and calendar.works(edge) { result.has(edge - day * per_day) }
+  }
+
+  claim every edge in day * per_day + 1..=(day + 1) * per_day {
+    if closes_at(calendar, edge) { result.has(edge - day * per_day) }
+  }
+
   schedule = calendar.schedule
   hours = schedule.dates.hours_on(day, schedule.week.office.days[day % 7]) else return []
   shuts = calendar.shut_from(day)
@@ -75,9 +96,15 @@ fn edges_on(calendar: Calendar, day: Size) -> List<Int> {
     if day >= 0 and is_closing_edge(calendar, edge) { result.has(edge) }
   }
 
-  var clock_times = weekly_times(calendar, day)
-  for actual in actual_times(calendar, day) { clock_times.push_unique(actual) }
-  clock_times.map(clock_time => day * per_day + clock_time)
+  clock_times = weekly_times(calendar, day) + actual_times(calendar, day)
+  var edges = List<Int>()
+  for index, clock_time in clock_times {
+    invariant every done in clock_times[..index] { edges.has(day * per_day + done) }
+
+    edges.push_unique(day * per_day + clock_time)
+  }
+
+  edges
 }
 
 fn edges_between(calendar: Calendar, first_day: Int, last_day: Int) -> List<Int> {
@@ -108,7 +135,29 @@ fn edges_of_totals(calendar: Calendar, first: Int, last: Int) -> List<Int> {
 
   var edges = List<Int>(), total = first
   while total <= last {
-    day = (calendar.reaches(total) - 1) / per_day
+    invariant total > 0
+    invariant every closing: Deadline {
+      if closes_at(calendar, closing) and first <= calendar.working_minutes(0, closing) < total {
+        edges.has(closing)
+      }
+    }
+
+    minute = calendar.reaches(total) - 1
+    day = minute / per_day
+
+    // A closing whose total is passed over here is on this day.
+    prove every closing: Deadline {
+      if closes_at(calendar, closing)
+          and total
+            <= calendar.working_minutes(0, closing)
+            <= calendar.working_minutes(0, (day + 1) * per_day) {
+        minute < closing <= (day + 1) * per_day
+      }
+    } by {
+      counts_add_up(calendar, closing, minute)
+      counts_add_up(calendar, (day + 1) * per_day, closing - 1)
+    }
+
     edges.append(edges_on(calendar, day))
     total = calendar.total_at((day + 1) * per_day) + 1
   }

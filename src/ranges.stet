@@ -48,7 +48,11 @@ pub fn Ranges.overlaps(self, range: Range) -> Bool {
 
   for weekday, runs in @by_weekday {
     (from, to) = range.weeks(weekday)
-    if runs.find(from, to) is not none { return true }
+    if runs.find(from, to) is some(run) {
+      spec shared_day = 7 * max(from, run.from) + weekday
+      prove range.covers(shared_day) and @gives(shared_day, run.hours)
+      return true
+    }
   }
 
   false
@@ -64,6 +68,16 @@ pub fn Ranges.add(edit self, range: Range, hours: Hours?) {
   }
 
   for weekday in 0..7 {
+    invariant @by_weekday.size == 7
+    invariant every later in weekday..7 { @by_weekday[later] == (old @by_weekday)[later] }
+    invariant every done in 0..weekday {
+      every week: Int, other: Hours? {
+        @by_weekday[done].gives(week, other)
+          == ((old @by_weekday)[done].gives(week, other)
+            or (range.covers(7 * week + done) and other == hours))
+      }
+    }
+
     (from, to) = range.weeks(weekday)
     if from < to { @by_weekday[weekday].add(Run { from, to, hours }) }
   }

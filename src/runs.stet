@@ -55,6 +55,17 @@ pub fn Runs.add(edit self, run: Run) {
 
   from = min(run.from, @items[first].from)
   to = max(run.to, @items[end - 1].to)
+  spec earlier = @items
+
+  // The runs that go all fit in the joined one, and have its hours.
+  prove every i in first..end {
+    from <= earlier[i].from and earlier[i].to <= to and earlier[i].hours == run.hours
+  } by {
+    prove @gives(max(run.from, earlier[i].from), earlier[i].hours)
+  }
+
   @items.remove_range(first + 1, end)
   @items[first] = Run { ..run, from, to }
+  prove every i in 0..first { @items[i] == earlier[i] }
+  prove every i in end..earlier.size { @items[i - end + first + 1] == earlier[i] }
 }

@@ -6,7 +6,7 @@ import ./dates { DatedLine, Dates, hours_given }
 import ./hours { Hours }
 import ./minutes { Count, per_day }
 import ./office { Office }
-import ./week { Week, usual_total, usually_works }
+import ./week { Week, never_opens, usual_total, usual_total_grows, usually_works }
 
 // What it means for the office to work in this minute, if there's no holiday or half day.
 pub spec fn is_scheduled(office: Office, lines: [DatedLine], minute: Int) -> Bool {
@@ -76,8 +76,17 @@ pub spec fn Schedule.total(self, until: Int) -> Int {
 
 // The days on which a period begins, in order.
 fn cuts(lines: [DatedLine]) -> List<Int> {
-  var days: List<Int> = [0]
-  for line in lines { days.extend([line.first_day(), line.last_day() + 1]) }
+  claim result.size > 0 and result[0] == 0
+  claim every j in 0..result.size {
+    every i in 0..j { result[i] < result[j] }
+  }
+
+  claim every line in lines {
+    result.has(line.first_day()) and result.has(line.last_day() + 1)
+  }
+
+  var days = lines.map(line => Int(line.first_day())) + lines.map(line => line.last_day() + 1)
+  days.push(0)
   days.sort()
   days.dedup()
   days
@@ -85,6 +94,15 @@ fn cuts(lines: [DatedLine]) -> List<Int> {
 
 // The hours of the seven days from this one.
 fn week_from(office: Office, dates: Dates, first_day: Size) -> Office {
+  claim result.half_day_closing == office.half_day_closing
+  claim every weekday in 0..7 {
+    result.days[weekday] == hours_given(
+      dates.lines,
+      first_day + (weekday - first_day).floor_mod(7),
+      office.days[weekday],
+    )
+  }
+
   var days: [Hours?; 7] = [none; 7]
   for weekday in 0..7 {
     day = first_day + (weekday - first_day).floor_mod(7)
@@ -98,10 +116,44 @@ pub fn Schedule.of(take week: Week, take dates: Dates) -> Schedule {
   claim result.week == week and result.dates.lines == dates.lines
 
   var periods = List<Period>()
-  for day in cuts(dates.lines) {
+  days = cuts(dates.lines)
+  for index, day in days {
+    invariant periods.size == index
+    invariant every i, period in periods {
+      period.begins == days[i] * per_day
+        and period.before == scheduled_total(week.office, dates.lines, period.begins)
+    }
+
+    invariant every i, period in periods {
+      every minute: Int {
+        if period.begins <= minute and (i + 1 == days.size or minute < days[i + 1] * per_day) {
+          period.works(minute) == is_scheduled(week.office, dates.lines, minute)
+        }
+      }
+    }
+
+    invariant if index == days.size { periods[index - 1].week is not none }
+
     begins = day * per_day
+    proof if index > 0 {
+      total_in_period(week.office, dates.lines, periods[index - 1], begins)
+    }
+
     before = periods.last()?.total_at(begins) else 0
-    periods.push(Period { begins, before, week: Week.of(week_from(week.office, dates, day)) })
+    hours = week_from(week.office, dates, day)
+
+    // That week repeats until the next cut. After the last, it's the usual week.
+    prove every minute: Int {
+      if begins <= minute and (index + 1 == days.size or minute < days[index + 1] * per_day) {
+        usually_works(hours, minute) == is_scheduled(week.office, dates.lines, minute)
+      }
+    } by {
+      week_repeats(week.office, dates.lines, hours, day, minute)
+    }
+
+    prove if index + 1 == days.size { hours == week.office }
+    proof never_opens(hours)
+    periods.push(Period { begins, before, week: Week.of(hours) })
   }
 
   Schedule { week, dates, periods }
@@ -112,6 +164,7 @@ pub fn Schedule.total_at(self, instant: Size) -> Int {
   claim result == @total(instant)
 
   index = @periods.partition_point(period => period.begins <= instant) - 1
+  proof total_in_period(@week.office, @dates.lines, @periods[index], instant)
   @periods[index].total_at(instant)
 }
 
@@ -124,10 +177,71 @@ pub fn Schedule.reaches(self, total: Int) -> Int {
 
   index = @periods.partition_point(earlier => earlier.before < total) - 1
   period = @periods[index]
+  spec is_last = index + 1 == @periods.size
+  proof if not is_last {
+    total_in_period(@week.office, @dates.lines, period, @periods[index + 1].begins)
+  }
+
   week = period.week else panic("the total only grows in a period that has hours")
-  week.reaches(total - period.before + week.total_at(period.begins))
+  instant = week.reaches(total - period.before + week.total_at(period.begins))
+
+  // The instant is inside that period.
+  proof usual_total_grows(week.office, instant, period.begins)
+  proof if not is_last {
+    usual_total_grows(week.office, @periods[index + 1].begins, instant - 1)
+  }
+
+  proof total_in_period(@week.office, @dates.lines, period, instant)
+  proof total_in_period(@week.office, @dates.lines, period, instant - 1)
+  instant
 }
 
 pub proof fn total_grows(schedule: Schedule, from: Int, to: Int) {
   claim if from <= to { schedule.total(from) <= schedule.total(to) }
+}
+
+// The running total's formula, for an instant up to which a period's week is kept.
+proof fn total_in_period(office: Office, lines: [DatedLine], period: Period, instant: Int) {
+  require instant >= period.begins
+  require period.before == scheduled_total(office, lines, period.begins)
+  require every minute in period.begins..instant {
+    period.works(minute) == is_scheduled(office, lines, minute)
+  }
+
+  claim scheduled_total(office, lines, instant)
+    == period.before + match period.week {
+      some(week) => usual_total(week.office, instant) - usual_total(week.office, period.begins)
+      none => 0
+    }
+
+  if instant > period.begins { total_in_period(office, lines, period, instant - 1) }
+}
+
+// The seven days from `first_day` repeat until a dated line begins or ends.
+proof fn week_repeats(
+  office: Office,
+  lines: [DatedLine],
+  hours: Office,
+  first_day: Size,
+  minute: Int,
+) {
+  require first_day * per_day <= minute
+  require every weekday in 0..7 {
+    hours.days[weekday]
+      == hours_given(lines, first_day + (weekday - first_day).floor_mod(7), office.days[weekday])
+  }
+
+  require every line in lines {
+    not (first_day < line.first_day() <= minute / per_day)
+      and not (first_day <= line.last_day() < minute / per_day)
+  }
+
+  claim usually_works(hours, minute) == is_scheduled(office, lines, minute)
+
+  spec day = minute / per_day
+  spec like = first_day + (day % 7 - first_day).floor_mod(7)
+  prove like <= day and like % 7 == day % 7
+  prove every line in lines { line.covers(day) == line.covers(like) }
+  prove hours_given(lines, day, office.days[day % 7])
+    == hours_given(lines, like, office.days[day % 7])
 }

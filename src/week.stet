@@ -1,7 +1,7 @@
 // Running totals over an office's usual week, which let a count jump whole weeks. Holidays are left
 // to calendar.stet.
 
-import ./minutes { per_day, per_week }
+import ./minutes { ClockTime, per_day, per_week }
 import ./office { Office }
 
 // What it means for the office to work in this minute, if there's no holiday or half day.
@@ -37,6 +37,9 @@ pub fn Week.of(office: Office) -> Week? {
 
   var totals: [WeekTotal; 8] = [0; 8]
   for day in 0..7 {
+    invariant every done in 0..=day { totals[done] == usual_total(office, done * per_day) }
+
+    proof total_within_day(office, day, per_day)
     totals[day + 1] = totals[day] + (office.days[day]?.total_at(per_day) else 0)
   }
 
@@ -50,6 +53,7 @@ pub fn Week.total_at(self, instant: Size) -> Int {
 
   day = instant % per_week / per_day
   that_day = @office.days[day]?.total_at(instant % per_day) else 0
+  proof total_within_day(@office, day, instant % per_day)
   proof weeks_repeat(@office, instant / per_week, instant % per_week)
   instant / per_week * @totals[7] + @totals[day] + that_day
 }
@@ -64,8 +68,11 @@ pub fn Week.reaches(self, total: Int) -> Int {
   whole_weeks = (total - 1) / @totals[7]
   rest = total - whole_weeks * @totals[7]
   day = @totals.partition_point(before => before < rest) - 1
+  proof total_within_day(@office, day, per_day)
   hours = @office.days[day] else panic("the total only grows on a day that has hours")
   minute = day * per_day + hours.reaches(rest - @totals[day])
+  proof total_within_day(@office, day, minute - day * per_day)
+  proof total_within_day(@office, day, minute - day * per_day - 1)
   proof weeks_repeat(@office, whole_weeks, minute)
   proof weeks_repeat(@office, whole_weeks, minute - 1)
   whole_weeks * per_week + minute
@@ -73,6 +80,23 @@ pub fn Week.reaches(self, total: Int) -> Int {
 
 pub proof fn usual_total_grows(office: Office, from: Int, to: Int) {
   claim if from <= to { usual_total(office, from) <= usual_total(office, to) }
+}
+
+proof fn total_within_day(office: Office, day: Int, clock_time: ClockTime) {
+  require 0 <= day < 7
+  claim usual_total(office, day * per_day + clock_time)
+    == usual_total(office, day * per_day) + (office.days[day]?.total_at(clock_time) else 0)
+
+  if clock_time > 0 { total_within_day(office, day, clock_time - 1) }
+}
+
+// An office that has no working minute in its first week never has one.
+pub proof fn never_opens(office: Office) {
+  claim every minute: Int {
+    if usual_total(office, per_week) == 0 { not usually_works(office, minute) }
+  } by {
+    usual_total_grows(office, minute.floor_mod(per_week) + 1, per_week)
+  }
 }
 
 proof fn next_week(office: Office, instant: Int) {
