@@ -2,8 +2,10 @@
 // since the start. That total is the schedule's, less what holidays and half days have taken.
 
 import ./dates { Dates, is_single_date }
+import ./hours { Hours }
 import ./legacy { Holiday, Holidays, Kind, Year }
 import ./minutes { ClockTime, Count, Day, Deadline, Minute, Promise, end_of_calendar, per_day }
+import ./ranges { Range }
 import ./schedule { Schedule, total_grows }
 
 // A holiday or a half day.
@@ -215,6 +217,48 @@ pub proof fn nothing_falls_due_on_a_holiday(calendar: Calendar, start: Minute, p
   claim if calendar.deadline(start, promise) is some(due) {
     not calendar.days_off.has(DayOff { day: (due - 1) / per_day, kind: :holiday })
       or is_single_date(calendar.schedule.dates.lines, (due - 1) / per_day)
+  }
+}
+
+// Adding, removing or reordering lines changes nothing on a day, if the same ones cover it.
+pub proof fn only_its_own_lines_change_a_day(calendar: Calendar, other: Calendar, minute: Minute) {
+  spec day = minute / per_day
+  spec (lines, other_lines) = (calendar.schedule.dates.lines, other.schedule.dates.lines)
+
+  require calendar.schedule.week == other.schedule.week and calendar.days_off == other.days_off
+  require every line in lines {
+    if line.covers(day) { other_lines.has(line) }
+  }
+
+  require every line in other_lines {
+    if line.covers(day) { lines.has(line) }
+  }
+
+  claim calendar.works(minute) == other.works(minute)
+}
+
+pub proof fn a_single_date_is_worked_as_written(calendar: Calendar, day: Day, hours: Hours?) {
+  require calendar.schedule.dates.lines.has(:single(day, hours))
+  claim every time in 0..per_day {
+    calendar.works(day * per_day + time)
+      == (hours is some(given)
+        and given.open.from <= time < given.open.to
+        and not (given.lunch is some(lunch) and lunch.from <= time < lunch.to))
+  }
+}
+
+pub proof fn nothing_falls_due_in_a_closed_range(
+  calendar: Calendar,
+  start: Minute,
+  promise: Promise,
+  range: Range,
+) {
+  spec lines = calendar.schedule.dates.lines
+
+  require lines.has(:range(range, none))
+
+  claim if calendar.deadline(start, promise) is some(due) and range.covers((due - 1) / per_day) {
+    is_single_date(lines, (due - 1) / per_day)
   }
 }
 
