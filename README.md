@@ -15,6 +15,29 @@ A file such as examples/office.txt gives them. The office is shut on any day tha
 
 The holidays are the bank holidays of England and Wales. 24 and 31 December are half days, which close at the `half-days` time, or at 12:00 if there's no such line.
 
+## The office's own dates
+The same file may have dated lines, in any order. Both commands use them.
+
+    2023-05-08 closed
+    2027-01-09 10:00-14:00
+    2027-12-29..2027-12-31 closed
+    2027-08-01..2027-08-31 fri closed
+    2027-07-01..2027-08-31 mon-fri 08:00-15:00 lunch 12:00-12:30
+
+A range includes both ends. It may name weekdays before `closed`, and has to before hours, and then covers only those. A single date names none. For a lasting change, let a range run to 9999-12-31.
+
+The first of these that covers a day decides it:
+1. A single date's line. It's taken exactly as written, even on a weekend, a holiday or a half day.
+2. A closed range.
+3. A range with hours, even on a weekday when the office is usually shut.
+4. The weekly hours.
+
+Under 3 and 4, holidays are still shut, and half days still close early.
+
+Two lines for the same single date are refused, and so are two ranges with hours that both cover some date, even if they agree. Closed ranges may overlap anything. The office still needs weekly hours.
+
+With 24,000 dated lines, `due` answers a million starts in about a second, however long the promise.
+
 ## Printing deadlines
 `due` reads one start on each line, such as `2027-01-06 09:15`, from a file or from standard input. Write the promise like `4h`, `7h30m` or `45m`.
 
@@ -25,7 +48,7 @@ The holidays are the bank holidays of England and Wales. 24 and 31 December are 
     fri 2027-12-24 10:00 -> wed 2027-12-29 11:00
 
 ## Comparing the two methods
-`compare` tries the starts that are within a minute of an opening or a closing, and the working minutes whose deadlines are. Lunch and half days count too. It lists three disagreements for each cause, or all of them with `--all`. Other starts, such as those in the middle of a weekend, may disagree too, and aren't counted.
+`compare` tries the starts that are within a minute of an opening or a closing, and the working minutes whose deadlines are. Lunch, half days and dated lines count too, and a holiday or a changed day also keeps its weekly openings and closings. It lists three disagreements for each cause, or all of them with `--all`. Other starts, such as those in the middle of a weekend, may disagree too, and aren't counted.
 
     $ tmp/main compare examples/office.txt --within 1h --from 2027-03-25 --to 2027-03-26
     Compared 30 starts. The methods disagree at 12.
@@ -44,21 +67,27 @@ The holidays are the bank holidays of England and Wales. 24 and 31 December are 
 
 A cause is only named if it predicts the old deadline to the minute. Anything else is listed as unexplained, and the exit code is then 1. Bad input exits with 2.
 
+The old counter knows nothing of dated lines. If they move a start's new deadline, its disagreement goes under `Office dates`, which doesn't change the exit code. But one that would be unexplained with no dated lines stays unexplained.
+
 A year's comparison of a four-hour promise takes a tenth of a second. It takes longer for a longer promise, since the old counter still visits every minute.
 
 ## What's proved
-These hold for any hours, any list of holidays and half days, and any start and promise. Working minutes are defined by counting them one at a time.
+These hold for any hours, any dated lines, any list of holidays and half days, and any start and promise. Working minutes are defined by counting them one at a time.
+
+**A day's hours**
+- Deadlines count exactly the hours that the list above gives each day.
+- A dated line never changes a day that it doesn't cover, and the order of the dated lines doesn't matter.
 
 **Deadlines**
 - The working minutes between a start and its deadline equal the minutes promised.
 - A later start never gets an earlier deadline.
 - If the promised minutes run out just as the office shuts, that instant is the deadline.
-- The minute before a deadline is a working minute, so it's never in a break or a holiday.
+- The minute before a deadline is a working minute, so it's never in a break. It's only on a holiday or in a closed range if a single date's line opens that day.
 - Once the running totals are built, working out a deadline never crashes, and gives none only if the year 9999 ends first.
 
 **What's read**
 - Both commands use exactly the holidays and half days that the old routine lists for the years 1 to 9999.
-- They use the hours that the named file gives, and no others. No line of it is ignored, apart from blanks and comments. A line is only refused if it's malformed, or gives a day's hours or the half days' closing a second time.
+- They use the hours and dated lines that the named file gives, and no others. No line of it is ignored, apart from blanks and comments. A line is only refused if it's malformed, gives a weekday's hours or the half days' closing a second time, or clashes with an earlier dated line. Dated lines that clash are always refused.
 - A start or a promise is accepted exactly when it's in range and written as described above, and it's read as the time that it spells. A start may have a T in place of its space.
 
 **`due`**
@@ -67,19 +96,22 @@ These hold for any hours, any list of holidays and half days, and any start and 
 - A printed time has the right weekday, date and time of day, with a deadline at midnight as 24:00. No two deadlines are printed alike.
 
 **`compare`**
-- On the days asked for, it tries every start within a minute of when the office opens or shuts, or usually would on a holiday or a half day. It also tries every working minute that falls due within a working minute of when the office shuts. No start is tried twice.
-- The old counter is asked once about each start, with the same hours and promise. Whatever it answers is given a cause exactly when it differs from the new deadline.
-- A disagreement is called a deliberate change exactly when the office shuts at the new deadline and next opens at the old one. It's a lunch rollover if that's on the same day, and otherwise a half day's if the day is one.
+- On the days asked for, it tries every start within a minute of when the office opens or shuts, or would by its weekly hours. It also tries every working minute that falls due within a working minute of when the office shuts. No start is tried twice.
+- The old counter is asked once about each start, with the weekly hours and the same promise. Whatever it answers is given a cause exactly when it differs from the new deadline.
+- With no dated lines, a disagreement is called a deliberate change exactly when the office shuts at the new deadline and next opens at the old one. It's a lunch rollover if that's on the same day, and otherwise a half day's if the day is one.
 - Any other is called an old fault exactly when the start is on a holiday or a half day, and working that day's usual hours gives the old deadline to the minute.
+- With dated lines, a disagreement has the cause that it would have without them, if they don't move its new deadline or it would be unexplained. Any other goes under `Office dates`. So an old deadline that's listed there always gives the promised minutes by the weekly hours and holidays, or is what the known fault predicts.
 - The report counts every disagreement under its cause, and lists the first three of each, or all of them with `--all`. The exit code is 1 if any is unexplained, and otherwise 0.
-- Days that are in order are only refused if they begin before the year 1, or if a start in their last minute would fall due or roll over past the year 9999.
+- Days that are in order are only refused if they begin before the year 1, or if a start in their last minute would fall due or roll over past the year 9999, with the dated lines or without them.
 
 The proofs begin with what Stet's library returns for the command line, the office's file and each line of input, and with what the C module answers. They end at the lines that are handed to the library to print. Apart from working out a deadline, they're about runs that don't crash.
 
 ## What's only tested
 - The C module, and the C that passes values to it and back. For all 9,999 years, a second version of the holiday rules is compared with the routine's list, with the days that the old counter skips, and with the length of the working year that `due` finds.
 - That the old counter has no other fault, so that `compare` finds nothing unexplained.
-- That giving the same hours twice is refused. Giving a day two different sets of hours is proved to be.
+- That `compare` tries no other starts, and how fast either command is.
+- That an office with no weekly hours is refused with its own message, and that the first of several bad lines is the one named.
+- That giving a weekday the same hours twice is refused. Giving it two different sets of hours is proved to be.
 - The names of the options, and that a bad command line exits with 2.
 - Splitting the input into lines, and the wording of error messages and of each cause.
 

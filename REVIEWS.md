@@ -18,7 +18,7 @@ The code did none of these.
 - Never trying a start on a holiday, which would hide that fault.
 
 ### For the owner to decide
-These were tried, and left as they are.
+These were tried, and left as they are. The owner has since settled them: the office's file can now list the days in 1, and the rest stay.
 1. **One-off and moved holidays are worked.** With examples/office.txt, an hour from 2023-05-05 15:30 falls due on 8 May, the coronation's bank holiday. In 2022 it skips 30 May, which was worked, and works 2 June, which wasn't. Both methods use the old routine, as SPEC.md asks, so `compare` can't show this. The alternative is to list such days in the office's file.
 2. **`compare` can report no disagreement on days that have many.** With that office, `--within 7h30m --from 2027-01-09 --to 2027-01-10` prints "Compared 0 starts. The methods disagree at 0." Yet every start of that weekend is due at Monday's closing, which the old counter rolls over. The alternative is to report each closed stretch as a range.
 3. **Clock changes are ignored.** In an office that's always open, an hour from 2027-03-28 00:30 is due at 01:30, a time that British clocks skip. It only matters to an office that's open in the early hours of Sunday. The alternative is a time zone in the office's file.
