@@ -170,8 +170,6 @@ proof fn fault_gives_one_deadline(
   spec midnight = (start / per_day + 1) * per_day
   usual_total_grows(calendar.schedule.week.office, due, start)
   usual_total_grows(calendar.schedule.week.office, due + 1, min(later, midnight))
-  counts_add_up(calendar, midnight, due)
-  counts_add_up(calendar, midnight, later)
 }
 
 // What has to be true of a disagreement for it to be put down to this cause, with no dated lines.

@@ -135,7 +135,7 @@ fn edges_of_totals(calendar: Calendar, first: Int, last: Int) -> List<Int> {
 
   var edges = List<Int>(), total = first
   while total <= last {
-    invariant total > 0
+    // The closings with smaller totals have all been found.
     invariant every closing: Deadline {
       if closes_at(calendar, closing) and first <= calendar.working_minutes(0, closing) < total {
         edges.has(closing)
@@ -154,7 +154,6 @@ fn edges_of_totals(calendar: Calendar, first: Int, last: Int) -> List<Int> {
         minute < closing <= (day + 1) * per_day
       }
     } by {
-      counts_add_up(calendar, closing, minute)
       counts_add_up(calendar, (day + 1) * per_day, closing - 1)
     }
 
@@ -218,7 +217,6 @@ fn starts_due_near_edges(calendar: Calendar, day: Day, promise: Promise) -> List
   } by {
     counts_add_up(calendar, day * per_day, start)
     counts_add_up(calendar, start + 1, (day + 1) * per_day)
-    counts_add_up(calendar, start, closing)
     prove if start / per_day == day and is_due_near(calendar, promise, start, closing) {
       edges.has(closing)
     }

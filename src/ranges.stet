@@ -68,8 +68,6 @@ pub fn Ranges.add(edit self, range: Range, hours: Hours?) {
   }
 
   for weekday in 0..7 {
-    invariant @by_weekday.size == 7
-    invariant every later in weekday..7 { @by_weekday[later] == (old @by_weekday)[later] }
     invariant every done in 0..weekday {
       every week: Int, other: Hours? {
         @by_weekday[done].gives(week, other)

@@ -66,6 +66,4 @@ pub fn Runs.add(edit self, run: Run) {
 
   @items.remove_range(first + 1, end)
   @items[first] = Run { ..run, from, to }
-  prove every i in 0..first { @items[i] == earlier[i] }
-  prove every i in end..earlier.size { @items[i - end + first + 1] == earlier[i] }
 }

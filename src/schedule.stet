@@ -240,8 +240,5 @@ proof fn week_repeats(
 
   spec day = minute / per_day
   spec like = first_day + (day % 7 - first_day).floor_mod(7)
-  prove like <= day and like % 7 == day % 7
   prove every line in lines { line.covers(day) == line.covers(like) }
-  prove hours_given(lines, day, office.days[day % 7])
-    == hours_given(lines, like, office.days[day % 7])
 }
