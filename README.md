@@ -36,7 +36,7 @@ Under 3 and 4, holidays are still shut, and half days still close early.
 
 Two lines for the same single date are refused, and so are two ranges with hours that both cover some date, even if they agree. Closed ranges may overlap anything. The office still needs weekly hours.
 
-With 24,000 dated lines, `due` answers a million starts in about a second, however long the promise.
+With thousands of dated lines, `due` answers a million starts in a second or two, however long the promise. Tens of thousands of ranges are slower to read if the latest come first: 30,000 that each name every weekday took ten seconds.
 
 ## Printing deadlines
 `due` reads one start on each line, such as `2027-01-06 09:15`, from a file or from standard input. Write the promise like `4h`, `7h30m` or `45m`.
