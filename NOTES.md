@@ -1,11 +1,11 @@
 # Notes
 
 ## Open questions
-- **Does `compare` try a range's hours on a day when they aren't worked?** The ticket asks for the openings and closings that dated lines give. It tries those that the day ends up with, and its weekly ones. So it doesn't try a range's on a holiday, after a half day has closed, or where another line decides the day.
-- **What if only the old counter runs past the year 9999?** Dated lines that add hours can keep the new deadline inside the calendar when the old one isn't. With no dated lines that comparison is refused, so its starts have no cause to go by. It's still refused.
+- **Do a start's seconds carry over if the office is shut then?** The ticket says that they carry over, and only shows starts in working time. With 09:00-17:00 and four hours, carrying them would make 08:59:30 due at 13:00:30. That's more than was promised, and later than a start at 09:00:00. Rules 1 and 2 are kept, so it counts from the opening and is due at 13:00:00.
+- **What if the seconds would carry a deadline past closing time?** In that office, 13:00:30 would be due at 17:00:30, when it's shut, and 30 working seconds short. Rules 1 and 4 are kept, so it's due at 09:00:30 on the next working day. Lunch and half days are treated alike.
 
 ## Rules that must always hold
-1. The working minutes between my start and my deadline are exactly the minutes that I was promised.
+1. The working time between my start and my deadline is exactly the minutes that I was promised, to the second.
 2. Starting later never gets me an earlier deadline.
 3. A deadline that lands exactly at closing time stays on that day.
 4. Nothing falls due while the office has been shut, or on a holiday unless a single date's line opens it.
@@ -15,17 +15,21 @@
 8. The office's hours are the ones in its file. Whatever the order of the lines, a day is decided by the first of these that covers it: a single date's line, a closed range, a range with hours, the weekly hours. Holidays and half days apply to all but the first.
 9. A dated line never changes a day that it doesn't cover.
 10. The office's own dates never hide an unexplained disagreement under another cause.
+11. A start without seconds gets exactly the answer that it got before starts could have seconds.
+12. A start is accepted exactly when it's a real time, with or without two digits of seconds, and its answer repeats it to the second.
 
 ## Other rules
 - Times are on the office's own clock. There are no time zones, and every day has 24 hours.
-- Dates run from the year 1 to 9999. A deadline after that is refused, and so is a comparison whose last deadline would roll over past it.
-- A promise is at least one minute.
-- A start outside working time counts from the next opening.
-- A start is a time from 00:00 to 23:59, and may have a T after its date. A deadline at midnight is printed as 24:00 of the day that ends.
+- Dates run from the year 1 to 9999. A deadline after that is refused, and so is a comparison whose last deadline would roll over past it, even if only the old counter's would.
+- A promise is at least one minute. It, the office's hours and `compare` are in whole minutes.
+- A start outside working time counts from the next opening, whatever its seconds.
+- A start is a time from 00:00 to 23:59:59, and may have a T after its date. It has no fraction of a second and no time zone. Both times in its answer show seconds exactly when it does.
+- A deadline at exactly midnight is printed as 24:00 or 24:00:00 of the day that ends. A second later is 00:00:01 of the next.
 - A day has one opening and at most one lunch, and closes by 24:00. An office with no weekly hours is refused, whatever its dated lines give.
 - A half day never opens the office for longer than usual, and is a day off if it closes before the usual opening.
 - `due` skips lines that are empty or only ASCII whitespace, and ignores that around a start. It stops at the first line that it can't answer, after printing the earlier ones.
 - `compare` counts only the starts that it tries. The starts in the middle of a night or a holiday aren't tried, and may disagree for the same causes.
+- `compare` doesn't try a range's hours on a day when they aren't worked.
 - A start at which the two methods agree isn't listed, even if they would disagree with no dated lines.
 - An old fault is reported, but doesn't change the exit code. A start that meets both the fault and a rollover is listed under the fault.
 - In the office's file, `#` begins a comment. Giving a day's hours or the half days' closing twice is refused, even if they're the same.
