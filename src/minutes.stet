@@ -50,7 +50,9 @@ pub spec fn clock_text(clock_time: Int) -> [u8] {
   two_digits(clock_time / 60) + ":" + two_digits(clock_time % 60)
 }
 
-spec fn two_digits(number: Int) -> [u8] { [u8.wrap(48 + number / 10), u8.wrap(48 + number % 10)] }
+pub spec fn two_digits(number: Int) -> [u8] {
+  [u8.wrap(48 + number / 10), u8.wrap(48 + number % 10)]
+}
 
 // The text is this start's date and time, with a space or a T between them.
 pub spec fn spells_start(text: [u8], start: Minute) -> Bool {
