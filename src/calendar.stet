@@ -7,6 +7,7 @@ import ./legacy { Holiday, Holidays, Kind, Year }
 import ./minutes { ClockTime, Count, Day, Deadline, Minute, Promise, end_of_calendar, per_day }
 import ./ranges { Range }
 import ./schedule { Schedule, total_grows }
+import ./seconds { Second, per_minute }
 
 // A holiday or a half day.
 pub data DayOff { day: Day, kind: Kind }
@@ -42,6 +43,15 @@ pub spec fn Calendar.working_minutes(self, from: Int, to: Int) -> Int {
 
   if to <= from { return 0 }
   @working_minutes(from, to - 1) + if @works(to - 1) { 1 } else { 0 }
+}
+
+// The same for seconds. The office works in every second of a working minute, and in no others.
+pub spec fn Calendar.working_seconds(self, from: Int, to: Int) -> Int {
+  claim 0 <= result <= max(to - from, 0)
+  decreases max(to - from, 0)
+
+  if to <= from { return 0 }
+  @working_seconds(from, to - 1) + if @works((to - 1).floor_div(60)) { 1 } else { 0 }
 }
 
 // The office is shut from this instant until midnight. A single date's line is taken as it's
@@ -184,6 +194,31 @@ pub fn Calendar.deadline(self, start: Minute, promise: Promise) -> Deadline? {
   proof counts_add_up(self, due, end_of_calendar)
   proof counts_add_up(self, end_of_calendar, due - 1)
   Deadline.of(due)
+}
+
+// The working seconds before this one. Those of its own minute only count if the office is open.
+fn Calendar.seconds_before(self, second: Second) -> Int {
+  claim result == @working_seconds(0, second)
+
+  minute = second / per_minute
+  total = @total_at(minute)
+  is_open = @total_at(minute + 1) > total
+  total * per_minute + if is_open { second % per_minute } else { 0 }
+}
+
+// The deadline of a start that has seconds. Returns none if the calendar ends first.
+pub fn Calendar.deadline_in_seconds(self, start: Second, promise: Promise) -> seconds.Deadline? {
+  claim never panics
+  claim (result is none) == (@working_seconds(start, seconds.end_of_calendar) < 60 * promise)
+  claim if result is some(due) { @working_seconds(start, due) == 60 * promise }
+
+  // It ends a working second, so seconds that are left at closing time wait for the next opening.
+  claim if result is some(due) { start < due and @works((due - 1) / 60) }
+
+  before_last = @seconds_before(start) + promise * per_minute - 1
+  last_minute = @working_minute_after(before_last / per_minute)
+  due = last_minute * per_minute + before_last % per_minute + 1
+  seconds.Deadline.of(due)
 }
 
 pub proof fn later_start_is_never_due_earlier(

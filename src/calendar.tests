@@ -5,14 +5,24 @@ import ./samples { office_text, schedule_of }
 import ./week { Week }
 
 // Tuesday and Friday of the first week are holidays, and Thursday is a half day.
-fn due(office: Str, start: Str, promise: Promise) -> Text {
+fn calendar_of(office: Str) -> Calendar {
   days_off: DaysOff = [
     DayOff { day: 1, kind: :holiday },
     DayOff { day: 3, kind: :half_day },
     DayOff { day: 4, kind: :holiday },
   ]
-  calendar = Calendar.of(schedule_of(office), days_off)
-  minutes.format_deadline(calendar.deadline(samples.at(start), promise) else return "none")
+  Calendar.of(schedule_of(office), days_off)
+}
+
+fn due(office: Str, start: Str, promise: Promise) -> Text {
+  deadline = calendar_of(office).deadline(samples.at(start), promise) else return "none"
+  minutes.format_deadline(deadline)
+}
+
+fn due_in_seconds(office: Str, start: Str, promise: Promise) -> Text {
+  second = seconds.parse_start(start) else panic("bad sample time")
+  deadline = calendar_of(office).deadline_in_seconds(second, promise) else return "none"
+  seconds.format_deadline(deadline)
 }
 
 test "a deadline at closing time, or at the start of lunch, stays there" {
@@ -39,7 +49,33 @@ test "there's no deadline past the end of the calendar" {
   expect due("mon 09:00-09:01", "9999-12-31 23:59", end_of_calendar) == "none"
 }
 
-// Counts one minute at a time. `kinds` has an item for each of the first days.
+test "seconds that are left when the office shuts go on to the next opening" {
+  expect due_in_seconds(office_text, "0001-01-01 16:29:59", 60) == "mon 0001-01-01 17:29:59"
+  expect due_in_seconds(office_text, "0001-01-01 16:30:00", 60) == "mon 0001-01-01 17:30:00"
+  expect due_in_seconds(office_text, "0001-01-01 16:30:01", 60) == "wed 0001-01-03 09:00:01"
+  expect due_in_seconds(office_text, "0001-01-01 17:29:59", 1) == "wed 0001-01-03 09:00:59"
+  expect due_in_seconds(office_text, "0001-01-01 11:30:30", 60) == "mon 0001-01-01 13:30:30"
+  expect due_in_seconds(office_text, "0001-01-04 11:00:59", 60) == "mon 0001-01-08 09:00:59"
+}
+
+test "a start's seconds don't count while the office is shut" {
+  expect due_in_seconds(office_text, "0001-01-01 08:59:30", 60) == "mon 0001-01-01 10:00:00"
+  expect due_in_seconds(office_text, "0001-01-01 08:59:30", 450) == "mon 0001-01-01 17:30:00"
+  expect due_in_seconds(office_text, "0001-01-01 12:30:01", 60) == "mon 0001-01-01 14:30:00"
+  expect due_in_seconds(office_text, "0001-01-01 17:30:01", 60) == "wed 0001-01-03 10:00:00"
+  expect due_in_seconds(office_text, "0001-01-02 10:00:42", 60) == "wed 0001-01-03 10:00:00"
+  expect due_in_seconds(office_text, "0001-01-04 12:00:42", 60) == "mon 0001-01-08 10:00:00"
+}
+
+test "there's no deadline even a second past the end of the calendar" {
+  always = "mon-sun 00:00-24:00"
+  expect due_in_seconds(always, "9999-12-31 23:00:00", 60) == "fri 9999-12-31 24:00:00"
+  expect due_in_seconds(always, "9999-12-31 23:00:01", 60) == "none"
+  expect due_in_seconds("mon 09:00-09:01", "9999-12-31 23:59:59", end_of_calendar) == "none"
+}
+
+// Counts one second at a time, and its start and its result are in seconds.
+// `kinds` has an item for each of the first days.
 fn plain_deadline(
   office: Office,
   lines: [DatedLine],
@@ -47,29 +83,34 @@ fn plain_deadline(
   start: Int,
   promise: Int,
 ) -> Int {
-  var day = start / 1440 - 1, left = promise
+  var day = start / 86_400 - 1, left = promise * 60
   loop {
     day += 1
     hours = plain_hours(lines, day, office.days[day % 7]) else continue
     is_single = lines.any(line => line is :single(date, _) and date == day)
     kind = if day < kinds.size and not is_single { kinds[day] } else { none }
     for time in hours.open.from..hours.open.to {
-      if day * 1440 + time < start or kind == :holiday { continue }
+      if kind == :holiday { continue }
       if kind == :half_day and time >= office.half_day_closing { continue }
       if hours.lunch is some(lunch) and lunch.from <= time < lunch.to { continue }
-      left -= 1
-      if left == 0 { return day * 1440 + time + 1 }
+      begins = day * 86_400 + time * 60
+      for second in begins..begins + 60 {
+        if second >= start { left -= 1 }
+        if left == 0 { return second + 1 }
+      }
     }
   }
 }
 
 type EarlyStart = Int where 0 <= it < 21 * per_day
+type ExtraSeconds = Int where 0 <= it < 60
 
-test "it agrees with counting one minute at a time" (
+test "it agrees with counting one second at a time" (
   office: Office,
   sketches: List<Sketch>,
   kinds: List<Kind?>,
   start: EarlyStart,
+  extra: ExtraSeconds,
   length: u16,
 ) {
   week = Week.of(office) else return
@@ -80,7 +121,10 @@ test "it agrees with counting one minute at a time" (
   }
 
   for dates in [Dates.new(), dates_of(sketches, 0)] {
-    expect Calendar.of(Schedule.of(week, dates), days_off).deadline(start, promise)
-      == plain_deadline(office, dates.lines, kinds, start, promise)
+    calendar = Calendar.of(Schedule.of(week, dates), days_off)
+    expect calendar.deadline(start, promise).map(minute => minute * 60)
+      == plain_deadline(office, dates.lines, kinds, start * 60, promise)
+    expect calendar.deadline_in_seconds(start * 60 + extra, promise)
+      == plain_deadline(office, dates.lines, kinds, start * 60 + extra, promise)
   }
 }
