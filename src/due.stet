@@ -5,6 +5,7 @@ import ./calendar { Calendar }
 import ./minutes {
   Deadline, Minute, Promise, deadline_text, end_of_calendar, spells_start, start_text,
 }
+import ./seconds { Second }
 
 pub table Problem | message: Str {
   bad_start       | "expected a start such as 2027-01-06 09:30"
@@ -14,22 +15,52 @@ pub table Problem | message: Str {
 pub data RefusedLine { line_number: Int, problem: Problem }
 
 // The answer repeats the line's start, and gives the instant at which its promised minutes run out.
+// Both are written in the form that the start has.
 spec fn is_answer(calendar: Calendar, promise: Promise, line: [u8], answer: [u8]) -> Bool {
+  is_answer_in_minutes(calendar, promise, line.trim(), answer)
+    or is_answer_in_seconds(calendar, promise, line.trim(), answer)
+}
+
+spec fn is_answer_in_minutes(
+  calendar: Calendar,
+  promise: Promise,
+  text: [u8],
+  answer: [u8],
+) -> Bool {
   any start: Minute, deadline: Deadline {
-    spells_start(line.trim(), start)
+    spells_start(text, start)
       and calendar.working_minutes(start, deadline) == promise
       and calendar.works(deadline - 1)
       and answer == start_text(start) + " -> " + deadline_text(deadline)
   }
 }
 
+spec fn is_answer_in_seconds(
+  calendar: Calendar,
+  promise: Promise,
+  text: [u8],
+  answer: [u8],
+) -> Bool {
+  any start: Second, deadline: seconds.Deadline {
+    seconds.spells_start(text, start)
+      and calendar.working_seconds(start, deadline) == 60 * promise
+      and calendar.works((deadline - 1) / 60)
+      and answer == seconds.start_text(start) + " -> " + seconds.deadline_text(deadline)
+  }
+}
+
 spec fn has_problem(calendar: Calendar, promise: Promise, line: [u8], problem: Problem) -> Bool {
   match problem {
-    :bad_start => every start: Minute { not spells_start(line.trim(), start) }
-    :past_calendar => any start: Minute {
+    :bad_start => (every start: Minute { not spells_start(line.trim(), start) })
+      and every start: Second { not seconds.spells_start(line.trim(), start) }
+    :past_calendar => (any start: Minute {
       spells_start(line.trim(), start)
         and calendar.working_minutes(start, end_of_calendar) < promise
-    }
+    })
+      or any start: Second {
+        seconds.spells_start(line.trim(), start)
+          and calendar.working_seconds(start, seconds.end_of_calendar) < 60 * promise
+      }
   }
 }
 
@@ -38,9 +69,14 @@ fn answer(calendar: Calendar, promise: Promise, line: [u8]) -> Text {
   claim if fails problem { has_problem(calendar, promise, line, problem) }
 
   text = line.trim().utf8() else fail Problem.bad_start
-  start = minutes.parse_start(text) else fail Problem.bad_start
-  deadline = calendar.deadline(start, promise) else fail Problem.past_calendar
-  "{minutes.format_start(start)} -> {minutes.format_deadline(deadline)}"
+  if minutes.parse_start(text) is some(start) {
+    deadline = calendar.deadline(start, promise) else fail Problem.past_calendar
+    return "{minutes.format_start(start)} -> {minutes.format_deadline(deadline)}"
+  }
+
+  start = seconds.parse_start(text) else fail Problem.bad_start
+  deadline = calendar.deadline_in_seconds(start, promise) else fail Problem.past_calendar
+  "{seconds.format_start(start)} -> {seconds.format_deadline(deadline)}"
 }
 
 // The lines that have been read so far, apart from the blank ones.

@@ -16,6 +16,7 @@ import ./week { Week }
 
 // No command works out a deadline by any other calendar.
 claim before Calendar.deadline(calendar, _, _) { has_all_holidays(calendar) }
+claim before Calendar.deadline_in_seconds(calendar, _, _) { has_all_holidays(calendar) }
 
 // Apart from its help, it prints nothing but deadlines and the comparison's report.
 claim never uses Stdout except [cli.read, cli.report, due.print_deadlines, print_comparison]

@@ -88,8 +88,14 @@ test "due refuses a line that's neither blank nor a start, however short it is" 
 
 type Hour = Int where 10 <= it <= 22
 type Padding = Int where 0 <= it <= 3
-type InputLine = start(Hour, Padding) | blank(Padding) | too_late | other(Char)
+type Seconds = Int where 0 <= it <= 59
+type InputLine = start(Hour, Seconds?, Padding) | blank(Padding) | too_late | other(Char)
 type InputLines = List<InputLine> where it.size <= 12
+
+fn quarter_past(hour: Int, seconds: Seconds?) -> Text {
+  given = seconds else return "2027-01-06 {hour}:15"
+  "2027-01-06 {hour}:15:{given.zero_pad(2)}"
+}
 
 test "due answers or refuses every line that isn't blank" (
   lines: InputLines,
@@ -100,7 +106,8 @@ test "due answers or refuses every line that isn't blank" (
   var texts = List<Text>(), stdout = "", problem: Text? = none
   for index, line in lines {
     texts.push(match line {
-      :start(hour, padding) => "{" ".repeat(padding)}2027-01-06 {hour}:15{"\t".repeat(padding)}"
+      :start(hour, seconds, padding) =>
+        " ".repeat(padding) + quarter_past(hour, seconds) + "\t".repeat(padding)
       :blank(padding) => " ".repeat(padding)
       :too_late => "9999-12-31 23:59"
       :other(char) => "{char}?"
@@ -108,7 +115,8 @@ test "due answers or refuses every line that isn't blank" (
 
     if problem is not none { continue }
     match line {
-      :start(hour, _) => stdout.add("wed 2027-01-06 {hour}:15 -> wed 2027-01-06 {hour + 1}:15\n")
+      :start(hour, seconds, _) =>
+        stdout.add("wed {quarter_past(hour, seconds)} -> wed {quarter_past(hour + 1, seconds)}\n")
       :blank(_) => {}
       :too_late => problem = "line {index + 1}: the deadline is after the year 9999"
       :other(char) => {
@@ -406,5 +414,106 @@ test "compare tries the openings and closings that a dated line gives" with scen
     write_file("dated", nine_to_five + "2027-05-01 10:00-14:00")
     expect run_command("compare dated --within 1h --from 2027-05-01 --to 2027-05-03")
       == CommandResult { stdout }
+  })
+}
+
+test "due answers each start in its own form, with seconds or without" with scenarios {
+  input = "2027-01-06 09:15:42\n2027-01-08 15:30:07\n2027-01-06T10:20:59\n\n"
+    + "2027-01-06 09:15\n2027-01-06 09:15:00\n  2027-01-06 13:00:00 \n"
+  stdout = """
+    wed 2027-01-06 09:15:42 -> wed 2027-01-06 13:15:42
+    fri 2027-01-08 15:30:07 -> mon 2027-01-11 11:30:07
+    wed 2027-01-06 10:20:59 -> wed 2027-01-06 14:20:59
+    wed 2027-01-06 09:15 -> wed 2027-01-06 13:15
+    wed 2027-01-06 09:15:00 -> wed 2027-01-06 13:15:00
+    wed 2027-01-06 13:00:00 -> wed 2027-01-06 17:00:00
+
+    """
+  with_tool(() => {
+    write_file("plain", "mon-fri 09:00-17:00\n")
+    expect run_command("due plain --within 4h", input: input) == CommandResult { stdout }
+  })
+}
+
+// Gives `due` the starts with seconds that `stdout` repeats.
+fn expect_deadlines_in_seconds(hours: Str, promise: Str, stdout: Str) {
+  input = stdout.lines().map(line => copy line[4..23]).join("\n")
+  with_tool(() => {
+    write_file("hours", hours)
+    expect run_command("due hours --within {promise}", input: input) == CommandResult { stdout }
+  })
+}
+
+test "seconds carry over lunch, holidays and the office's own dates" with scenarios {
+  hours = """
+    mon-fri 09:00-17:30 lunch 12:30-13:30
+    2027-01-09 10:00-14:00
+    2027-12-29..2027-12-31 closed
+
+    """
+  stdout = """
+    wed 2027-01-06 11:10:05 -> wed 2027-01-06 14:40:05
+    fri 2027-01-08 16:45:30 -> sat 2027-01-09 11:45:30
+    thu 2027-03-25 16:20:01 -> tue 2027-03-30 10:20:01
+    fri 2027-12-24 10:40:59 -> tue 2028-01-04 10:10:59
+
+    """
+  expect_deadlines_in_seconds(hours, "2h30m", stdout)
+}
+
+test "only a deadline at exactly midnight has the hour 24" with scenarios {
+  stdout = """
+    wed 2027-01-06 19:59:59 -> wed 2027-01-06 23:59:59
+    wed 2027-01-06 20:00 -> wed 2027-01-06 24:00
+    wed 2027-01-06 20:00:00 -> wed 2027-01-06 24:00:00
+    wed 2027-01-06 20:00:01 -> thu 2027-01-07 00:00:01
+    wed 2027-01-06 23:59:59 -> thu 2027-01-07 03:59:59
+
+    """
+  input = ["19:59:59", "20:00", "20:00:00", "20:00:01", "23:59:59"]
+    .map(time => "2027-01-06 {time}\n")
+    .join("")
+  with_tool(() => {
+    write_file("always", "mon-sun 00:00-24:00\n")
+    expect run_command("due always --within 4h", input: input) == CommandResult { stdout }
+  })
+}
+
+test "due counts only working seconds, around an opening and a closing" with scenarios {
+  stdout = """
+    wed 2027-01-06 08:59:30 -> wed 2027-01-06 13:00:00
+    wed 2027-01-06 09:00:00 -> wed 2027-01-06 13:00:00
+    wed 2027-01-06 13:00:30 -> thu 2027-01-07 09:00:30
+    wed 2027-01-06 16:59:59 -> thu 2027-01-07 12:59:59
+    wed 2027-01-06 17:00:30 -> thu 2027-01-07 13:00:00
+
+    """
+  expect_deadlines_in_seconds(nine_to_five, "4h", stdout)
+}
+
+test "due stops at a start with seconds that it can't answer" with scenarios {
+  expected = "expected a start such as 2027-01-06 09:30"
+  sixty = "2027-01-06 09:15:59\n2027-01-06 09:15:60\n2027-01-06 11:00\n"
+  one_digit = "2027-01-06 09:15:4\n2027-01-06 11:00\n"
+  fraction = "2027-01-06 09:15\n2027-01-06 09:15:42\n2027-01-06 09:15:42.5\n2027-01-06 11:00\n"
+  zone = "2027-01-06T09:15:42\n2027-01-06T09:15:42Z\n2027-01-06 11:00\n"
+  answered = "wed 2027-01-06 09:15:42 -> wed 2027-01-06 10:15:42\n"
+  with_tool(() => {
+    write_file("plain", "mon-fri 09:00-17:00\n")
+    expect run_command("due plain --within 1m", input: sixty) == CommandResult {
+      ..refusal("line 2: {expected}"),
+      stdout: "wed 2027-01-06 09:15:59 -> wed 2027-01-06 09:16:59\n",
+    }
+
+    expect run_command("due plain --within 1h", input: one_digit) == refusal("line 1: {expected}")
+    expect run_command("due plain --within 1h", input: fraction) == CommandResult {
+      ..refusal("line 3: {expected}"),
+      stdout: "wed 2027-01-06 09:15 -> wed 2027-01-06 10:15\n{answered}",
+    }
+
+    expect run_command("due plain --within 1h", input: zone)
+      == CommandResult { ..refusal("line 2: {expected}"), stdout: answered }
+    expect run_command("due plain --within 1h", input: "9999-12-31 11:00:01")
+      == refusal("line 1: the deadline is after the year 9999")
   })
 }
