@@ -33,6 +33,14 @@ for office in lasting many; do
   cmp expected deadlines
 done
 
+# They also have to agree once the starts have seconds.
+awk '{ printf "%s:%02d\n", $0, NR % 60 }' starts > stamps
+"$PROGRAM" due weekly stamps --within 10000000h > expected
+for office in lasting many; do
+  timeout 60 "$PROGRAM" due $office stamps --within 10000000h > deadlines
+  cmp expected deadlines
+done
+
 # These starts are before and inside a closure of seven thousand years.
 printf 'mon-fri 09:00-17:00\n2027-02-01..9000-12-31 closed\n' > closed
 timeout 60 "$PROGRAM" compare closed --within 1m --from 2027-01-01 --to 2036-12-31 > out

@@ -18,6 +18,16 @@ test "$(wc -l < deadlines)" -eq 500000
 uniq deadlines > out
 test "$(cat out)" = 'mon 2027-01-04 15:00 -> mon 7462-07-07 17:30'
 
+# A million starts in the minute before that one, whose seconds all carry over.
+awk 'BEGIN {
+  for (i = 0; i < 1000000; i++) {
+    printf "mon 2027-01-04 14:59:%02d -> mon 7462-07-07 17:29:%02d\n", i % 60, i % 60
+  }
+}' > expected
+cut -c 5-23 expected > starts
+timeout 60 "$PROGRAM" due office starts --within 10000000h > deadlines
+cmp expected deadlines
+
 # It exits with 1 if any disagreement in these forty years is unexplained.
 "$PROGRAM" compare office --within 4h --from 2000-01-01 --to 2039-12-31 > out
 test "$(grep -c '^Deliberate change: ' out)" -eq 3
