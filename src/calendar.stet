@@ -200,6 +200,7 @@ pub fn Calendar.deadline(self, start: Minute, promise: Promise) -> Deadline? {
 fn Calendar.seconds_before(self, second: Second) -> Int {
   claim result == @working_seconds(0, second)
 
+  proof seconds_from_minutes(self, second)
   minute = second / per_minute
   total = @total_at(minute)
   is_open = @total_at(minute + 1) > total
@@ -218,6 +219,12 @@ pub fn Calendar.deadline_in_seconds(self, start: Second, promise: Promise) -> se
   before_last = @seconds_before(start) + promise * per_minute - 1
   last_minute = @working_minute_after(before_last / per_minute)
   due = last_minute * per_minute + before_last % per_minute + 1
+  proof seconds_from_minutes(self, due - 1)
+  proof seconds_add_up(self, start, due)
+  proof seconds_add_up(self, due, start)
+  proof seconds_add_up(self, start, seconds.end_of_calendar)
+  proof seconds_add_up(self, due, seconds.end_of_calendar)
+  proof seconds_add_up(self, seconds.end_of_calendar, due - 1)
   seconds.Deadline.of(due)
 }
 
@@ -306,6 +313,22 @@ pub proof fn counts_add_up(calendar: Calendar, from: Int, to: Int) {
     calendar.working_minutes(0, to)
       == calendar.working_minutes(0, from) + calendar.working_minutes(from, to)
   }
+}
+
+proof fn seconds_add_up(calendar: Calendar, from: Int, to: Int) {
+  claim if 0 <= from <= to {
+    calendar.working_seconds(0, to)
+      == calendar.working_seconds(0, from) + calendar.working_seconds(from, to)
+  }
+}
+
+proof fn seconds_from_minutes(calendar: Calendar, instant: Int) {
+  require instant >= 0
+  claim calendar.working_seconds(0, instant)
+    == 60 * calendar.working_minutes(0, instant / 60)
+      + if calendar.works(instant / 60) { instant % 60 } else { 0 }
+
+  if instant > 0 { seconds_from_minutes(calendar, instant - 1) }
 }
 
 // The running total's formula, for an instant at which `past` days off are over.
