@@ -304,6 +304,48 @@ pub proof fn nothing_falls_due_in_a_closed_range(
   }
 }
 
+// Adding :00 to a start doesn't move its deadline, so the rules hold for a list that mixes forms.
+pub proof fn both_forms_are_due_together(calendar: Calendar, start: Minute, promise: Promise) {
+  claim match calendar.deadline(start, promise) {
+    some(due) => calendar.deadline_in_seconds(60 * start, promise) == 60 * due
+    none => calendar.deadline_in_seconds(60 * start, promise) is none
+  }
+
+  seconds_from_minutes(calendar, 60 * start)
+}
+
+pub proof fn later_second_is_never_due_earlier(
+  calendar: Calendar,
+  start: Second,
+  later: Second,
+  promise: Promise,
+) {
+  require start <= later
+  claim if calendar.deadline_in_seconds(later, promise) is some(later_due) {
+    calendar.deadline_in_seconds(start, promise) is some(due) and due <= later_due
+  }
+}
+
+pub proof fn deadline_in_seconds_stays_at_closing(
+  calendar: Calendar,
+  start: Second,
+  promise: Promise,
+  closing: Deadline,
+) {
+  require calendar.works(closing - 1) and not calendar.works(closing)
+  require calendar.working_seconds(start, 60 * closing) == 60 * promise
+  claim calendar.deadline_in_seconds(start, promise) == 60 * closing
+
+  seconds_add_up(calendar, start, 60 * closing)
+  seconds_add_up(calendar, start, seconds.end_of_calendar)
+  seconds_add_up(calendar, 60 * closing, seconds.end_of_calendar)
+  if calendar.deadline_in_seconds(start, promise) is some(due) {
+    seconds_add_up(calendar, start, due)
+    seconds_add_up(calendar, due, 60 * closing - 1)
+    seconds_add_up(calendar, 60 * closing, due - 1)
+  }
+}
+
 spec fn minutes_lost(schedule: Schedule, off: DayOff) -> Int {
   schedule.total(off.ends()) - schedule.total(off.shuts(schedule))
 }

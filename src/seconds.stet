@@ -1,7 +1,8 @@
 // Starts and deadlines that are written to the second. They're counted from the same instant as
 // the minutes in minutes.stet, and are written as those are, with a colon and two more digits.
 
-import ./minutes { two_digits }
+import time
+import ./minutes { Minute, two_digits }
 
 pub const per_minute = 60
 pub const end_of_calendar = minutes.end_of_calendar * per_minute
@@ -53,4 +54,30 @@ pub fn format_deadline(deadline: Deadline) -> Text {
 
   if deadline % per_minute != 0 { return format_start(deadline) }
   "{minutes.format_deadline(deadline / per_minute)}:00"
+}
+
+// So a start without seconds is never answered with them, or the other way around.
+pub proof fn no_start_has_both_forms(text: [u8], minute: Minute, second: Second) {
+  claim not (minutes.spells_start(text, minute) and spells_start(text, second))
+}
+
+// After its weekday, the answer has the very date and time of day that were given.
+pub proof fn a_start_is_repeated_as_written(text: Str) {
+  claim if parse_start(text) is some(start) {
+    format_start(start).bytes[4..] == text.bytes[..10] + " " + text.bytes[11..]
+  }
+}
+
+pub proof fn no_two_deadlines_are_printed_alike(first: Deadline, second: Deadline) {
+  claim if format_deadline(first) == format_deadline(second) { first == second }
+
+  spec (day, other_day) = ((first - 1) / 86_400, (second - 1) / 86_400)
+  time.date_text_round_trip(minutes.date_of(day), [])
+  time.date_text_round_trip(minutes.date_of(other_day), [])
+  prove deadline_text(first)[4..14] == time.date_text(minutes.date_of(day))
+  prove deadline_text(second)[4..14] == time.date_text(minutes.date_of(other_day))
+  prove deadline_text(first)[15..20] == minutes.clock_text(first / 60 - day * 1440)
+  prove deadline_text(second)[15..20] == minutes.clock_text(second / 60 - other_day * 1440)
+  prove deadline_text(first)[21..] == two_digits(first % 60)
+  prove deadline_text(second)[21..] == two_digits(second % 60)
 }
