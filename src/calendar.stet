@@ -310,8 +310,6 @@ pub proof fn both_forms_are_due_together(calendar: Calendar, start: Minute, prom
     some(due) => calendar.deadline_in_seconds(60 * start, promise) == 60 * due
     none => calendar.deadline_in_seconds(60 * start, promise) is none
   }
-
-  seconds_from_minutes(calendar, 60 * start)
 }
 
 pub proof fn later_second_is_never_due_earlier(
@@ -337,8 +335,6 @@ pub proof fn deadline_in_seconds_stays_at_closing(
   claim calendar.deadline_in_seconds(start, promise) == 60 * closing
 
   seconds_add_up(calendar, start, 60 * closing)
-  seconds_add_up(calendar, start, seconds.end_of_calendar)
-  seconds_add_up(calendar, 60 * closing, seconds.end_of_calendar)
   if calendar.deadline_in_seconds(start, promise) is some(due) {
     seconds_add_up(calendar, start, due)
     seconds_add_up(calendar, due, 60 * closing - 1)
