@@ -47,6 +47,15 @@ With thousands of dated lines, `due` answers a million starts in a second or two
     thu 2027-03-25 16:00 -> tue 2027-03-30 11:30
     fri 2027-12-24 10:00 -> wed 2027-12-29 11:00
 
+A start may end with a colon and two digits of seconds, from 00 to 59, but no fraction or time zone. Its answer then has seconds too, and a list may mix the two forms. With hours of 09:00-17:00 and a promise of four hours:
+
+    wed 2027-01-06 08:59:30 -> wed 2027-01-06 13:00:00
+    wed 2027-01-06 09:15:42 -> wed 2027-01-06 13:15:42
+    wed 2027-01-06 13:00:00 -> wed 2027-01-06 17:00:00
+    wed 2027-01-06 13:00:30 -> thu 2027-01-07 09:00:30
+
+Only working seconds count. So a start's seconds carry over if the office is open then, and any that are left at closing time go on to the next opening. Starts with seconds take about a third longer to answer. The promise, the office's hours and `compare` are in whole minutes.
+
 ## Comparing the two methods
 `compare` tries the starts that are within a minute of an opening or a closing, and the working minutes whose deadlines are. Lunch, half days and dated lines count too, and a holiday or a changed day also keeps its weekly openings and closings. It lists three disagreements for each cause, or all of them with `--all`. Other starts, such as those in the middle of a weekend, may disagree too, and aren't counted.
 
@@ -72,17 +81,17 @@ The old counter knows nothing of dated lines. If they move a start's new deadlin
 A year's comparison of a four-hour promise takes a tenth of a second. It takes longer for a longer promise, since the old counter still visits every minute.
 
 ## What's proved
-These hold for any hours, any dated lines, any list of holidays and half days, and any start and promise. Working minutes are defined by counting them one at a time.
+These hold for any hours, any dated lines, any list of holidays and half days, and any start and promise. Working minutes and seconds are defined by counting them one at a time.
 
 **A day's hours**
 - Deadlines count exactly the hours that the list above gives each day.
 - A dated line never changes a day that it doesn't cover, and the order of the dated lines doesn't matter.
 
 **Deadlines**
-- The working minutes between a start and its deadline equal the minutes promised.
-- A later start never gets an earlier deadline.
+- The working minutes between a start and its deadline equal the minutes promised. If the start has seconds, that's exact to the second.
+- A later start never gets an earlier deadline, and adding :00 to a start doesn't move its deadline.
 - If the promised minutes run out just as the office shuts, that instant is the deadline.
-- The minute before a deadline is a working minute, so it's never in a break. It's only on a holiday or in a closed range if a single date's line opens that day.
+- A deadline ends a working minute, or a working second if its start has seconds, so it's never in a break. It's only on a holiday or in a closed range if a single date's line opens that day.
 - Once the running totals are built, working out a deadline never crashes, and gives none only if the year 9999 ends first.
 
 **What's read**
@@ -91,9 +100,9 @@ These hold for any hours, any dated lines, any list of holidays and half days, a
 - A start or a promise is accepted exactly when it's in range and written as described above, and it's read as the time that it spells. A start may have a T in place of its space.
 
 **`due`**
-- Each line that isn't blank gets one line of output, in order, with its start and the deadline described above. Nothing else goes to standard output.
+- Each line that isn't blank gets one line of output, in order, with its start and the deadline described above. Both have seconds exactly when the line does. Nothing else goes to standard output.
 - It only stops early if the input can't be read, or at the first line that isn't a start or has no deadline before the year 9999 ends. It then exits with 2.
-- A printed time has the right weekday, date and time of day, with a deadline at midnight as 24:00. No two deadlines are printed alike.
+- A printed time has the right weekday, date and time of day, with a deadline at midnight as 24:00 or 24:00:00. No two deadlines are printed alike.
 
 **`compare`**
 - On the days asked for, it tries every start within a minute of when the office opens or shuts, or would by its weekly hours. It also tries every working minute that falls due within a working minute of when the office shuts. No start is tried twice.
