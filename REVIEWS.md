@@ -23,3 +23,22 @@ These were tried, and left as they are. The owner has since settled them: the of
 2. **`compare` can report no disagreement on days that have many.** With that office, `--within 7h30m --from 2027-01-09 --to 2027-01-10` prints "Compared 0 starts. The methods disagree at 0." Yet every start of that weekend is due at Monday's closing, which the old counter rolls over. The alternative is to report each closed stretch as a range.
 3. **Clock changes are ignored.** In an office that's always open, an hour from 2027-03-28 00:30 is due at 01:30, a time that British clocks skip. It only matters to an office that's open in the early hours of Sunday. The alternative is a time zone in the office's file.
 4. **A deadline at the start of lunch stays there.** An hour from 11:30 is due at 12:30, where the old counter said 13:30. SPEC.md only asks for that at closing time. The alternative is to keep the rollover at lunch.
+
+## 2027-01-06: second review, after dated lines and seconds
+
+No bug was found.
+
+### What was tried
+- `due` against a separate model with its own holiday rules, at 2.3 million starts in 1,400 random offices with shuffled dated lines. The starts mixed both forms, and included the seconds around each opening and closing, at Christmas, Easter, the end of February and both ends of the calendar. Every answer matched, and all 183 files with clashing lines were refused.
+- `compare --all` in nearly all of those offices. Its 73,000 disagreements had the model's two deadlines and heading, and none was missed at a start that it promises to try.
+- Bad seconds, fractions and time zones, the seconds around midnight, dated lines cut short, byte-order marks, CR endings, links, pipes, a start that arrives in pieces, the office's file replaced during a run, and the program's own output as its input. A full disk gives a message and exit code 101.
+- A million starts with seconds took 1 to 1.5 seconds, even with 100,000 single dates or 30,000 nested closures. With README.md's 30,000 ranges, latest first, they took ten. Comparing the years 1 to 9999 took 137 seconds, and left nothing unexplained.
+- Three slips, in a scratch copy: refusing a lunch of over an hour, a promise of over 168 hours, and a comparison of a single day. Every claim was still proved, so README.md now lists those limits as only tested. The committed code has none of these slips.
+
+### For the owner to decide
+These follow the tickets or NOTES.md, but could surprise a user. Each has `mon-fri 09:00-17:00` and a promise of four hours, unless it says otherwise.
+1. **One second can move a deadline by days.** 2027-03-25 13:00:00 is due at 17:00:00 that day, and 13:00:01 is due after Easter, on 30 March at 09:00:01. Seconds before opening are dropped, so 08:59:30 is due at 13:00:00. These are the two open questions in NOTES.md. Always carrying the seconds over would break SPEC.md's rule of exact working time.
+2. **A list that's cut short can lose its last seconds with no warning.** If `2027-03-25 13:00:01` is cut after its minutes, it's a valid start, and is due five days earlier. The answer does show the start that was read. The alternative is to refuse a last line that has no line ending.
+3. **A move to a four-day week leaves Friday open.** With `2027-01-01..9999-12-31 mon-thu 08:00-18:00`, a start at 2027-01-07 16:00 is due on Friday at 11:00. The office also needs `2027-01-01..9999-12-31 fri closed`. The alternative is for a range with hours to shut the weekdays that it leaves out.
+4. **`Office dates` can hide the old counter's known fault.** Comparing one hour on Good Friday, 2027-03-26, lists four starts under `Old fault`. With the `mon-thu` line in 3 they're under `Office dates`, and the fault isn't mentioned, though the old counter still works that holiday. The alternative is to keep them under the fault.
+5. **A rollover can be named for a closing that doesn't happen.** With `2027-01-06 09:00-18:00`, that day's 13:00 is due at 17:00. `compare` calls that "a deadline at closing time", though the office is open for another hour. The alternative is to list it under `Office dates`.
