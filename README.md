@@ -84,34 +84,35 @@ A year's comparison of a four-hour promise takes a tenth of a second. It takes l
 These hold for any hours, any dated lines, any list of holidays and half days, and any start and promise. Working minutes and seconds are defined by counting them one at a time.
 
 **A day's hours**
-- Deadlines count exactly the hours that the list above gives each day.
+- Deadlines count exactly the hours that each day has by the numbered list under "The office's own dates".
 - A dated line never changes a day that it doesn't cover, and the order of the dated lines doesn't matter.
 
 **Deadlines**
 - The working minutes between a start and its deadline equal the minutes promised. If the start has seconds, that's exact to the second.
 - A later start never gets an earlier deadline, and adding :00 to a start doesn't move its deadline.
 - If the promised minutes run out just as the office shuts, that instant is the deadline.
-- A deadline ends a working minute, or a working second if its start has seconds, so it's never in a break. It's only on a holiday or in a closed range if a single date's line opens that day.
+- The office is always open just before a deadline, so none falls inside a break. A deadline is only on a holiday or in a closed range if a single date's line opens that day.
 - Once the running totals are built, working out a deadline never crashes, and gives none only if the year 9999 ends first.
 
 **What's read**
 - Both commands use exactly the holidays and half days that the old routine lists for the years 1 to 9999.
-- They use the hours and dated lines that the named file gives, and no others. No line of it is ignored, apart from blanks and comments. A line is only refused if it's malformed, gives a weekday's hours or the half days' closing a second time, or clashes with an earlier dated line. Dated lines that clash are always refused.
-- A start or a promise is accepted exactly when it's in range and written as described above, and it's read as the time that it spells. A start may have a T in place of its space.
+- They use the hours and dated lines that the named file gives, and no others. No line of it is ignored, apart from blanks and comments.
+- A line of that file is only refused if it's malformed, gives a weekday's hours or the half days' closing a second time, or clashes with an earlier dated line. Dated lines that clash are always refused.
+- A start is accepted exactly when it's a real time in the years 1 to 9999, written as described above or with a T in place of its space. A promise is accepted exactly when it's written as described and is within the program's limits. Both are read as written.
 
 **`due`**
 - Each line that isn't blank gets one line of output, in order, with its start and the deadline described above. Both have seconds exactly when the line does. Nothing else goes to standard output.
-- It only stops early if the input can't be read, or at the first line that isn't a start or has no deadline before the year 9999 ends. It then exits with 2.
-- A printed time has the right weekday, date and time of day, with a deadline at midnight as 24:00 or 24:00:00. No two deadlines are printed alike.
+- As long as its output can be written, it only stops early if the input can't be read, or at the first line that isn't a start or has no deadline before the year 9999 ends. It then exits with 2.
+- A printed time has the right weekday, date and time of day, with a deadline at midnight as 24:00 or 24:00:00. Different deadlines are never printed alike.
 
 **`compare`**
 - On the days asked for, it tries every start within a minute of when the office opens or shuts, or would by its weekly hours. It also tries every working minute that falls due within a working minute of when the office shuts. No start is tried twice.
-- The old counter is asked once about each start, with the weekly hours and the same promise. Whatever it answers is given a cause exactly when it differs from the new deadline.
-- With no dated lines, a disagreement is called a deliberate change exactly when the office shuts at the new deadline and next opens at the old one. It's a lunch rollover if that's on the same day, and otherwise a half day's if the day is one.
-- Any other is called an old fault exactly when the start is on a holiday or a half day, and working that day's usual hours gives the old deadline to the minute.
-- With dated lines, a disagreement has the cause that it would have without them, if they don't move its new deadline or it would be unexplained. Any other goes under `Office dates`. So an old deadline that's listed there always gives the promised minutes by the weekly hours and holidays, or is what the known fault predicts.
+- The old counter is asked once about each start, with the weekly hours and the same promise. Its answer counts as a disagreement exactly when it differs from the new deadline.
+- With no dated lines, a disagreement is called a deliberate change exactly when the office shuts at the new deadline and next opens at the old one. It's listed under lunch if the office reopens that day. Otherwise it's under a half day's closing or an ordinary one, whichever the day has.
+- With no dated lines, any other disagreement is called an old fault exactly when the start is on a holiday or a half day, and working that day's usual hours gives the old deadline to the minute.
+- If dated lines don't move a start's new deadline, its disagreement has the cause that it would have without them. If they do, it goes under `Office dates`, unless it would be unexplained without them. Then it stays unexplained. So `Office dates` can include a rollover or the old counter's known fault, but no unknown fault.
 - The report counts every disagreement under its cause, and lists the first three of each, or all of them with `--all`. The exit code is 1 if any is unexplained, and otherwise 0.
-- Days that are in order are only refused if they begin before the year 1, or if a start in their last minute would fall due or roll over past the year 9999, with the dated lines or without them.
+- Once the command line and the office's file are accepted, a comparison is only refused in two cases. One is that `--from` is before the year 1. The other is that a start at 23:59 on the `--to` day would fall due or roll over past the year 9999, with the dated lines or without them.
 
 The proofs begin with what Stet's library returns for the command line, the office's file and each line of input, and with what the C module answers. They end at the lines that are handed to the library to print. Apart from working out a deadline, they're about runs that don't crash.
 
@@ -120,8 +121,9 @@ The proofs begin with what Stet's library returns for the command line, the offi
 - That the old counter has no other fault, so that `compare` finds nothing unexplained.
 - That `compare` tries no other starts, and how fast either command is.
 - That an office with no weekly hours is refused with its own message, and that the first of several bad lines is the one named.
-- That giving a weekday the same hours twice is refused. Giving it two different sets of hours is proved to be.
-- The names of the options, and that a bad command line exits with 2.
+- That a weekday's hours or the half days' closing can't be given twice, even if the two lines agree. Lines that disagree are proved to be refused.
+- The limits on a promise and on lunch, which the proofs take from the code. A promise may be from one minute to 9,999 years. Lunch may be any length, if it begins after opening and ends before closing.
+- The names of the options, that `--from` may be any day up to and including `--to`, and that a bad command line exits with 2.
 - Splitting the input into lines, and the wording of error messages and of each cause.
 
 ## What's checked at run time
