@@ -42,3 +42,23 @@ These follow the tickets or NOTES.md, but could surprise a user. Each has `mon-f
 3. **A move to a four-day week leaves Friday open.** With `2027-01-01..9999-12-31 mon-thu 08:00-18:00`, a start at 2027-01-07 16:00 is due on Friday at 11:00. The office also needs `2027-01-01..9999-12-31 fri closed`. The alternative is for a range with hours to shut the weekdays that it leaves out.
 4. **`Office dates` can hide the old counter's known fault.** Comparing one hour on Good Friday, 2027-03-26, lists four starts under `Old fault`. With the `mon-thu` line in 3 they're under `Office dates`, and the fault isn't mentioned, though the old counter still works that holiday. The alternative is to keep them under the fault.
 5. **A rollover can be named for a closing that doesn't happen.** With `2027-01-06 09:00-18:00`, that day's 13:00 is due at 17:00. `compare` calls that "a deadline at closing time", though the office is open for another hour. The alternative is to list it under `Office dates`.
+
+## 2027-01-07: third review, where the second didn't look
+
+No bug was found.
+
+### What was tried
+- `due` at every minute of a week, against a list of working minutes, in 679 offices with extreme hours: one-minute days, openings at 00:00, closings at 24:00, lunches that last all day, and half days that close at 00:00 or 24:00. A third of the promises ran for over a month, and some for years. All 6.8 million answers matched. The model took its holidays from the old routine.
+- `compare --all` in those offices, against the old counter called directly. All 19,779 disagreements had the right deadlines and cause, and two halves of a week always added up to the whole.
+- The old counter at every minute of that week, in 450 of them, to see what `compare`'s choice of starts misses. Nothing was unexplained. A cause went unlisted only once: the known fault, at a single start on a closed date whose other starts were under `Office dates`.
+- Five new faults, each put into the old counter in a scratch copy. The built program listed every one as unexplained and exited with 1, with and without a lasting change of hours.
+- The C module's process killed or paused, and the program interrupted, during a comparison. A pause left the report the same, and the rest gave no report and a failing exit code. A century's comparison was also the same on one core, and in 16 copies at once.
+- `due` fed a line at a time, which it answers at once, and through non-blocking pipes. Twenty million starts took 14 seconds and 26 MB.
+- Swapped files, repeated options (the last one wins), the office's file on standard input, the program reached by a link or without main.foreign, and an office's file cut at every byte.
+- Ranges listed latest first take four times as long for twice as many: 10,000 took a second, and 60,000 took 36. README.md warns of this.
+
+### For the owner to decide
+These follow the tickets or NOTES.md, but could surprise a user.
+1. **An office's file that's cut short can still be accepted.** If examples/office.txt ends after `mon-thu 09:00-17:30`, lunch and Friday are lost. Four hours from 2027-01-06 09:15 is then due at 13:15, and not 14:15, with no warning. Unlike a start that's cut short, nothing in the answer shows what was read. Refusing a last line that has no line ending would catch a cut inside a line, though not one between lines.
+2. **An office that works weekends loses a holiday and its substitute.** With `mon-sun 09:00-17:00`, four hours from 2027-12-24 11:00 is due on the 29th, since the 25th to the 28th are all shut. Yet it works on Easter Sunday: four hours from 2027-03-27 16:00 is due on the 28th at 12:00. Those are the old routine's days, and single dates can change them. The alternative is to say so in README.md.
+3. **After a lasting change of hours, `compare` can list no deliberate change at all.** With `mon-fri 09:00-17:00` and `2027-01-01..9999-12-31 mon-fri 08:00-16:00`, comparing one hour over 2027 puts all 2,580 disagreements under `Office dates`. Neither the rollover nor the known fault is mentioned. To see them, compare with a file whose weekly hours are the new ones.
