@@ -417,6 +417,105 @@ test "compare tries the openings and closings that a dated line gives" with scen
   })
 }
 
+// Has `compare` list every disagreement on this day.
+fn expect_report(hours: Str, promise: Str, day: Str, stdout: Str) {
+  with_tool(() => {
+    write_file("hours", hours)
+    expect run_command("compare hours --within {promise} --from {day} --to {day} --all")
+      == CommandResult { stdout }
+  })
+}
+
+test "compare names no closing time while a dated line keeps the office open" with scenarios {
+  hours = "mon-fri 09:00-17:00\n2027-01-06 09:00-18:00\n"
+  stdout = """
+    Compared 15 starts. The methods disagree at 9.
+
+    Office dates: the old counter doesn't know the office's own dates (9 starts)
+      start wed 2027-01-06 13:00  old thu 2027-01-07 09:00  new wed 2027-01-06 17:00
+      start wed 2027-01-06 13:01  old thu 2027-01-07 09:01  new wed 2027-01-06 17:01
+      start wed 2027-01-06 13:59  old thu 2027-01-07 09:59  new wed 2027-01-06 17:59
+      start wed 2027-01-06 14:00  old thu 2027-01-07 10:00  new wed 2027-01-06 18:00
+      start wed 2027-01-06 14:01  old thu 2027-01-07 10:01  new thu 2027-01-07 09:01
+      start wed 2027-01-06 16:59  old thu 2027-01-07 12:59  new thu 2027-01-07 11:59
+      start wed 2027-01-06 17:00  old thu 2027-01-07 13:00  new thu 2027-01-07 12:00
+      start wed 2027-01-06 17:01  old thu 2027-01-07 13:00  new thu 2027-01-07 12:01
+      start wed 2027-01-06 17:59  old thu 2027-01-07 13:00  new thu 2027-01-07 12:59
+
+    """
+  expect_report(hours, "4h", "2027-01-06", stdout)
+}
+
+test "compare names no lunch on a day that has none" with scenarios {
+  hours = "mon-fri 09:00-17:00 lunch 12:00-13:00\n2027-01-06 09:00-17:00\n"
+  stdout = """
+    Compared 18 starts. The methods disagree at 7.
+
+    Deliberate change: a deadline at closing time no longer rolls over (1 start)
+      start wed 2027-01-06 16:00  old thu 2027-01-07 09:00  new wed 2027-01-06 17:00
+
+    Office dates: the old counter doesn't know the office's own dates (6 starts)
+      start wed 2027-01-06 11:00  old wed 2027-01-06 13:00  new wed 2027-01-06 12:00
+      start wed 2027-01-06 11:01  old wed 2027-01-06 13:01  new wed 2027-01-06 12:01
+      start wed 2027-01-06 11:59  old wed 2027-01-06 13:59  new wed 2027-01-06 12:59
+      start wed 2027-01-06 12:00  old wed 2027-01-06 14:00  new wed 2027-01-06 13:00
+      start wed 2027-01-06 12:01  old wed 2027-01-06 14:00  new wed 2027-01-06 13:01
+      start wed 2027-01-06 12:59  old wed 2027-01-06 14:00  new wed 2027-01-06 13:59
+
+    """
+  expect_report(hours, "1h", "2027-01-06", stdout)
+}
+
+test "compare names closing time if the office doesn't reopen after its usual lunch"
+    with scenarios {
+  hours = "mon-fri 09:00-17:00 lunch 12:00-13:00\n2027-01-06 09:00-12:00\n"
+  stdout = """
+    Compared 15 starts. The methods disagree at 9.
+
+    Deliberate change: a deadline at closing time no longer rolls over (1 start)
+      start wed 2027-01-06 11:00  old wed 2027-01-06 13:00  new wed 2027-01-06 12:00
+
+    Office dates: the old counter doesn't know the office's own dates (8 starts)
+      start wed 2027-01-06 11:01  old wed 2027-01-06 13:01  new thu 2027-01-07 09:01
+      start wed 2027-01-06 11:59  old wed 2027-01-06 13:59  new thu 2027-01-07 09:59
+      start wed 2027-01-06 12:00  old wed 2027-01-06 14:00  new thu 2027-01-07 10:00
+      start wed 2027-01-06 12:01  old wed 2027-01-06 14:00  new thu 2027-01-07 10:00
+      start wed 2027-01-06 12:59  old wed 2027-01-06 14:00  new thu 2027-01-07 10:00
+      start wed 2027-01-06 13:00  old wed 2027-01-06 14:00  new thu 2027-01-07 10:00
+      start wed 2027-01-06 13:01  old wed 2027-01-06 14:01  new thu 2027-01-07 10:00
+      start wed 2027-01-06 16:59  old thu 2027-01-07 09:59  new thu 2027-01-07 10:00
+
+    """
+  expect_report(hours, "1h", "2027-01-06", stdout)
+}
+
+test "compare names no half day's closing on one that's worked in full" with scenarios {
+  with_tool(() => {
+    write_file("hours", "mon-fri 09:00-17:00\n2027-12-24 09:00-17:00\n")
+    stdout = run_command("compare hours --within 4h --from 2027-12-23 --to 2027-12-23 --all").stdout
+    (before, after) = stdout.cut_text("Office dates: ")
+    expect not before.contains("half day")
+    expect after is some(rest) and rest.contains("start thu 2027-12-23 16:00  old wed 2027-12-29")
+  })
+}
+
+test "on a half day that a single date opens, moved deadlines are the office's own" with scenarios {
+  hours = "mon-fri 09:00-17:00\n2027-12-24 09:00-18:00\n"
+  stdout = """
+    Compared 18 starts. The methods disagree at 6.
+
+    Office dates: the old counter doesn't know the office's own dates (6 starts)
+      start fri 2027-12-24 16:00  old wed 2027-12-29 09:00  new fri 2027-12-24 17:00
+      start fri 2027-12-24 16:01  old wed 2027-12-29 09:01  new fri 2027-12-24 17:01
+      start fri 2027-12-24 16:59  old wed 2027-12-29 09:59  new fri 2027-12-24 17:59
+      start fri 2027-12-24 17:00  old wed 2027-12-29 10:00  new fri 2027-12-24 18:00
+      start fri 2027-12-24 17:01  old wed 2027-12-29 10:00  new wed 2027-12-29 09:01
+      start fri 2027-12-24 17:59  old wed 2027-12-29 10:00  new wed 2027-12-29 09:59
+
+    """
+  expect_report(hours, "1h", "2027-12-24", stdout)
+}
+
 test "due answers each start in its own form, with seconds or without" with scenarios {
   input = "2027-01-06 09:15:42\n2027-01-08 15:30:07\n2027-01-06T10:20:59\n\n"
     + "2027-01-06 09:15\n2027-01-06 09:15:00\n  2027-01-06 13:00:00 \n"
