@@ -2,6 +2,7 @@
 // predicts the old deadline to the minute, so a fault can't hide behind one that's known.
 
 import ./calendar { Calendar, DayOff, counts_add_up }
+import ./dates { is_single_date }
 import ./minutes { Deadline, Minute, Promise, per_day }
 import ./week { usual_total, usual_total_grows, usually_works }
 
@@ -123,6 +124,20 @@ pub fn cause_with_dates(undated: Calendar, promise: Promise, answers: Answers) -
   due = undated.deadline(answers.start, promise) else panic("a later start's deadline fits")
   without = cause_of(undated, promise, Answers { ..answers, new_due: due })
   if due == answers.new_due or without == :unexplained { without } else { :office_dates }
+}
+
+// The office, with its dated lines, shuts at this instant, and in the way that the cause says.
+pub spec fn is_real_stop(calendar: Calendar, due: Deadline, cause: Cause) -> Bool {
+  day = (due - 1) / per_day
+  reopens = calendar.working_minutes(due, (day + 1) * per_day) > 0
+  is_half_day = calendar.days_off.has(DayOff { day, kind: :half_day })
+    and not is_single_date(calendar.schedule.dates.lines, day)
+  calendar.works(due - 1) and not calendar.works(due) and match cause {
+    :lunch_rollover => reopens
+    :half_day_rollover => not reopens and is_half_day
+    :closing_rollover => not reopens and not is_half_day
+    :holiday_start | :half_day_start | :office_dates | :unexplained => false
+  }
 }
 
 // The old counter gave the promised minutes by the hours that it knows, or made its known fault.

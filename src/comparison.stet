@@ -19,6 +19,9 @@ spec fn is_judged_rightly(calendar: Calendar, promise: Promise, outcome: Outcome
     and calendar.works(answers.new_due - 1)
     and (outcome.cause is none) == (answers.old_due == answers.new_due)
     and causes.is_cause(calendar.without_dates(), promise, answers, outcome.cause)
+    and if outcome.cause is some(cause) and cause.is_deliberate {
+      causes.is_real_stop(calendar, answers.new_due, cause)
+    }
 }
 
 // Each answer that the old counter has given has its own outcome.
