@@ -10,7 +10,7 @@
 3. A deadline that lands exactly at closing time stays on that day.
 4. Nothing falls due while the office has been shut, or on a holiday unless a single date's line opens it.
 5. The old module's routine decides which days are holidays, for both methods.
-6. Every disagreement that the comparison meets is reported, and only the old rollover is ever passed as a deliberate change.
+6. Every disagreement that the comparison meets is reported, and only the old rollover is ever passed as a deliberate change. It's only called that if the office, with its dated lines, really shuts at the new deadline, as its heading says.
 7. `due` answers or refuses every line that isn't blank, and the deadline that it prints is mine.
 8. The office's hours are the ones in its file. Whatever the order of the lines, a day is decided by the first of these that covers it: a single date's line, a closed range, a range with hours, the weekly hours. Holidays and half days apply to all but the first.
 9. A dated line never changes a day that it doesn't cover.

@@ -78,6 +78,8 @@ A cause is only named if it predicts the old deadline to the minute. Anything el
 
 The old counter knows nothing of dated lines. If they move a start's new deadline, its disagreement goes under `Office dates`, which doesn't change the exit code. But one that would be unexplained with no dated lines stays unexplained.
 
+A rollover whose deadline they don't move is only a deliberate change if the office really shuts then, and otherwise goes under `Office dates` too. Its heading names the real stop: lunch if the office reopens that day, or else a half day's closing on a half day that no single date's line decides, or else closing time. Moving the next opening doesn't make it any less deliberate.
+
 A year's comparison of a four-hour promise takes a tenth of a second. It takes longer for a longer promise, since the old counter still visits every minute.
 
 ## What's proved

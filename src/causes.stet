@@ -19,10 +19,19 @@ pub table Cause     | is_deliberate: Bool | title: Str {
 // What the two methods say about one start. The old counter may have no answer.
 pub data Answers { start: Minute, old_due: Minute?, new_due: Deadline }
 
-fn rollover_cause(calendar: Calendar, closing: Deadline, opening: Minute) -> Cause {
-  day = (closing - 1) / per_day
-  if opening / per_day == day { return :lunch_rollover }
-  if calendar.kind_of(day) == :half_day { :half_day_rollover } else { :closing_rollover }
+// Names the stop that the office makes at this deadline. Returns none if it goes on working.
+fn rollover_cause(calendar: Calendar, due: Deadline) -> Cause? {
+  proved require calendar.works(due - 1)
+  claim (result is none) == calendar.works(due)
+  claim if result is some(cause) { is_real_stop(calendar, due, cause) }
+
+  day = (due - 1) / per_day
+  total = calendar.total_at(due)
+  proof counts_add_up(calendar, due, (day + 1) * per_day)
+  if calendar.total_at(due + 1) > total { return none }
+  if calendar.total_at((day + 1) * per_day) > total { return :lunch_rollover }
+  is_half_day = calendar.kind_of(day) == :half_day and not calendar.schedule.dates.has_single(day)
+  if is_half_day { :half_day_rollover } else { :closing_rollover }
 }
 
 // The deadline, after any rollover, if the rest of the start's day had its usual hours.
@@ -47,6 +56,7 @@ fn due_if_first_day_is_ordinary(calendar: Calendar, start: Minute, promise: Prom
 
 // The cause in a calendar that has no dated lines. Returns none if the two agree.
 fn cause_of(calendar: Calendar, promise: Promise, answers: Answers) -> Cause? {
+  proved require calendar.schedule.dates.lines.size == 0
   proved require calendar.working_minutes(answers.start, answers.new_due) == promise
   proved require calendar.works(answers.new_due - 1)
   claim (result is none) == (answers.old_due == answers.new_due)
@@ -69,7 +79,13 @@ fn cause_of(calendar: Calendar, promise: Promise, answers: Answers) -> Cause? {
   proof counts_add_up(calendar, old_minute, new_due - 1)
   proof counts_add_up(calendar, old_minute + 1, next_opening)
   proof counts_add_up(calendar, next_opening + 1, old_minute)
-  if old_minute == next_opening { return rollover_cause(calendar, new_due, old_minute) }
+
+  // The office reopens that day exactly when the next opening is before midnight.
+  spec midnight = ((new_due - 1) / per_day + 1) * per_day
+  proof counts_add_up(calendar, new_due, midnight)
+  proof counts_add_up(calendar, next_opening + 1, midnight)
+  proof counts_add_up(calendar, midnight, next_opening)
+  if old_minute == next_opening { return rollover_cause(calendar, new_due) }
 
   kind = calendar.kind_of(start / per_day) else return :unexplained
   faulty_due = due_if_first_day_is_ordinary(calendar, start, promise)
@@ -98,23 +114,39 @@ spec fn is_undated_cause(
 }
 
 // A disagreement keeps the cause that it would have with no dated lines, if they don't move its
-// deadline or it would be unexplained. Any other is put down to them.
-pub spec fn is_cause(undated: Calendar, promise: Promise, answers: Answers, cause: Cause?) -> Bool {
+// deadline or it would be unexplained. But a rollover needs the office to shut at that deadline,
+// and is named for the real stop. Any other is put down to the dated lines.
+pub spec fn is_cause(
+  calendar: Calendar,
+  undated: Calendar,
+  promise: Promise,
+  answers: Answers,
+  cause: Cause?,
+) -> Bool {
   if answers.old_due == answers.new_due { return cause is none }
   any due: Deadline, without: Cause? {
     is_undated_cause(undated, promise, Answers { ..answers, new_due: due }, without)
-      and if due == answers.new_due or without == :unexplained {
-        cause == without
-      } else {
-        cause == :office_dates
+      and match without {
+        some(:unexplained) => cause == without
+        some(:holiday_start | :half_day_start) if due == answers.new_due => cause == without
+        some(usual) if usual.is_deliberate and due == answers.new_due and not calendar.works(due) =>
+          cause is some(stop) and is_real_stop(calendar, due, stop)
+        else => cause == :office_dates
       }
   }
 }
 
 // `undated` is the office's calendar without its dated lines, and has to have a deadline for this
 // start. Returns none if the two agree.
-pub fn cause_with_dates(undated: Calendar, promise: Promise, answers: Answers) -> Cause? {
-  claim is_cause(undated, promise, answers, result)
+pub fn cause_with_dates(
+  calendar: Calendar,
+  undated: Calendar,
+  promise: Promise,
+  answers: Answers,
+) -> Cause? {
+  proved require undated.schedule.dates.lines.size == 0
+  proved require calendar.works(answers.new_due - 1)
+  claim is_cause(calendar, undated, promise, answers, result)
   claim (result is none) == (answers.old_due == answers.new_due)
 
   // The office's dates are never an excuse for an answer that the old counter shouldn't have given.
@@ -123,7 +155,13 @@ pub fn cause_with_dates(undated: Calendar, promise: Promise, answers: Answers) -
   if answers.old_due == answers.new_due { return none }
   due = undated.deadline(answers.start, promise) else panic("a later start's deadline fits")
   without = cause_of(undated, promise, Answers { ..answers, new_due: due })
-  if due == answers.new_due or without == :unexplained { without } else { :office_dates }
+  if without == :unexplained { return without }
+  if due != answers.new_due { return :office_dates }
+  if without is some(cause) and cause.is_deliberate {
+    return rollover_cause(calendar, due) else :office_dates
+  }
+
+  without
 }
 
 // The office, with its dated lines, shuts at this instant, and in the way that the cause says.

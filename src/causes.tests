@@ -13,6 +13,7 @@ fn answers_for(calendar: Calendar, start: Minute, promise: Promise, old_due: Min
 fn real_cause(calendar: Calendar, start: Minute, promise: Promise) -> Cause? {
   old_due = legacy.deadline(calendar.schedule.week.office, start, promise)
   cause_with_dates(
+    calendar,
     calendar.without_dates(),
     promise,
     answers_for(calendar, start, promise, old_due),
@@ -39,6 +40,7 @@ test cause_at {
 fn cause_if_old_says(start: Str, old_due: Str) -> Cause? {
   calendar = sample_calendar()
   cause_with_dates(
+    calendar,
     calendar.without_dates(),
     60,
     answers_for(calendar, at(start), 60, minutes.parse_start(old_due)),
@@ -75,7 +77,7 @@ test "in any office, the known causes explain all that the old counter does" (
 fn dated_cause_if_old_says(start: Str, old_due: Str) -> Cause? {
   calendar = sample_calendar("{office_text}\n2027-01-07 closed\n2027-01-01 09:00-11:00")
   answers = answers_for(calendar, at(start), 60, minutes.parse_start(old_due))
-  cause_with_dates(calendar.without_dates(), 60, answers)
+  cause_with_dates(calendar, calendar.without_dates(), 60, answers)
 }
 
 // An answer that would be a rollover if the old counter knew of the closed day is unexplained.
@@ -89,4 +91,30 @@ test dated_cause_if_old_says {
   "2027-01-01 09:00", "2027-01-01 10:00" => none
   "2027-01-01 10:30", "2027-01-01 11:30" => :office_dates
   "2027-01-01 11:00", "2027-01-01 12:00" => :holiday_start
+}
+
+fn cause_with_line(dated: Str, start: Str, promise: Promise) -> Cause? {
+  real_cause(sample_calendar("{office_text}\n{dated}"), at(start), promise)
+}
+
+fn stop_with(dated: Str, start: Str) -> Cause? { cause_with_line(dated, start, 240) }
+
+// A stop that only a dated line makes isn't deliberate, since the old counter doesn't roll it over.
+test stop_with {
+  "2027-01-06 09:00-17:31 lunch 12:30-13:30", "2027-01-06 13:30" => :office_dates
+  "2027-01-06 13:30-19:00 lunch 17:30-18:00", "2027-01-06 13:30" => :lunch_rollover
+  "2027-01-06 13:00-17:00", "2027-01-06 13:00"                   => :office_dates
+  "2027-01-07 closed", "2027-01-06 13:30"                        => :closing_rollover
+  "2027-01-06 09:00-12:30", "2027-01-05 17:00"                   => :closing_rollover
+  "2027-01-06 09:00-17:00 lunch 12:30-12:31", "2027-01-05 17:00" => :lunch_rollover
+  "2027-12-24 09:00-12:00", "2027-12-23 16:30"                   => :closing_rollover
+  "2027-12-24 09:00-15:00 lunch 12:00-13:00", "2027-12-23 16:30" => :lunch_rollover
+  "2027-12-24..2027-12-24 fri 09:00-18:00", "2027-12-23 16:30"   => :half_day_rollover
+}
+
+test "an office that works on past midnight doesn't shut then" {
+  start = at("2027-01-08 23:00")
+  late = "mon-fri 09:00-24:00\n2027-01-09"
+  expect real_cause(sample_calendar("{late} 00:00-01:00"), start, 60) == :office_dates
+  expect real_cause(sample_calendar("{late} 00:01-01:00"), start, 60) == :closing_rollover
 }

@@ -18,7 +18,7 @@ spec fn is_judged_rightly(calendar: Calendar, promise: Promise, outcome: Outcome
   calendar.working_minutes(answers.start, answers.new_due) == promise
     and calendar.works(answers.new_due - 1)
     and (outcome.cause is none) == (answers.old_due == answers.new_due)
-    and causes.is_cause(calendar.without_dates(), promise, answers, outcome.cause)
+    and causes.is_cause(calendar, calendar.without_dates(), promise, answers, outcome.cause)
     and if outcome.cause is some(cause) and cause.is_deliberate {
       causes.is_real_stop(calendar, answers.new_due, cause)
     }
@@ -108,7 +108,7 @@ pub fn run(calendar: Calendar, request: Request) -> Findings {
       new_due = calendar.deadline(start, promise) else panic("a later start's deadline fits")
       old_due = legacy.deadline(calendar.schedule.week.office, start, promise)
       answers = Answers { start, old_due, new_due }
-      cause = causes.cause_with_dates(undated, promise, answers)
+      cause = causes.cause_with_dates(calendar, undated, promise, answers)
 
       // Settling this outcome by itself keeps the proof quick.
       prove is_judged_rightly(calendar, promise, Outcome { answers, cause })
