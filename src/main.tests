@@ -516,6 +516,45 @@ test "on a half day that a single date opens, moved deadlines are the office's o
   expect_report(hours, "1h", "2027-12-24", stdout)
 }
 
+test "a lasting change of hours doesn't hide the old fault on a holiday" with scenarios {
+  hours = "mon-fri 09:00-17:00\n2027-01-01..9999-12-31 mon-thu 08:00-18:00\n"
+  stdout = """
+    Compared 6 starts. The methods disagree at 6.
+
+    Old fault: the old counter works through a holiday that it starts on (4 starts)
+      start fri 2027-03-26 08:59  old fri 2027-03-26 10:00  new tue 2027-03-30 09:00
+      start fri 2027-03-26 09:00  old fri 2027-03-26 10:00  new tue 2027-03-30 09:00
+      start fri 2027-03-26 09:01  old fri 2027-03-26 10:01  new tue 2027-03-30 09:00
+      start fri 2027-03-26 16:59  old tue 2027-03-30 09:59  new tue 2027-03-30 09:00
+
+    Office dates: the old counter doesn't know the office's own dates (2 starts)
+      start fri 2027-03-26 17:00  old tue 2027-03-30 10:00  new tue 2027-03-30 09:00
+      start fri 2027-03-26 17:01  old tue 2027-03-30 10:00  new tue 2027-03-30 09:00
+
+    """
+  expect_report(hours, "1h", "2027-03-26", stdout)
+}
+
+test "a closed range doesn't hide the old fault on a half day" with scenarios {
+  hours = "mon-fri 09:00-17:00\n2027-12-29..2027-12-31 closed\n"
+  stdout = """
+    Compared 12 starts. The methods disagree at 7.
+
+    Old fault: the old counter works all of a half day that it starts on (5 starts)
+      start fri 2027-12-24 11:01  old fri 2027-12-24 12:01  new tue 2028-01-04 09:01
+      start fri 2027-12-24 11:59  old fri 2027-12-24 12:59  new tue 2028-01-04 09:59
+      start fri 2027-12-24 12:00  old fri 2027-12-24 13:00  new tue 2028-01-04 10:00
+      start fri 2027-12-24 12:01  old fri 2027-12-24 13:01  new tue 2028-01-04 10:00
+      start fri 2027-12-24 16:59  old wed 2027-12-29 09:59  new tue 2028-01-04 10:00
+
+    Office dates: the old counter doesn't know the office's own dates (2 starts)
+      start fri 2027-12-24 17:00  old wed 2027-12-29 10:00  new tue 2028-01-04 10:00
+      start fri 2027-12-24 17:01  old wed 2027-12-29 10:00  new tue 2028-01-04 10:00
+
+    """
+  expect_report(hours, "1h", "2027-12-24", stdout)
+}
+
 test "due answers each start in its own form, with seconds or without" with scenarios {
   input = "2027-01-06 09:15:42\n2027-01-08 15:30:07\n2027-01-06T10:20:59\n\n"
     + "2027-01-06 09:15\n2027-01-06 09:15:00\n  2027-01-06 13:00:00 \n"
