@@ -2,7 +2,7 @@
 // predicts the old deadline to the minute, so a fault can't hide behind one that's known.
 
 import ./calendar { Calendar, DayOff, counts_add_up }
-import ./dates { is_single_date }
+import ./dates { is_opened_by_single, is_single_date }
 import ./minutes { Deadline, Minute, Promise, per_day }
 import ./week { usual_total, usual_total_grows, usually_works }
 
@@ -150,7 +150,7 @@ pub fn cause_with_dates(
   claim (result is none) == (answers.old_due == answers.new_due)
 
   // The office's dates are never an excuse for an answer that the old counter shouldn't have given.
-  claim if result == :office_dates { is_known_answer(undated, promise, answers) }
+  claim if result == :office_dates { is_excused_by_dates(calendar, undated, promise, answers) }
 
   if answers.old_due == answers.new_due { return none }
   due = undated.deadline(answers.start, promise) else panic("a later start's deadline fits")
@@ -178,10 +178,17 @@ pub spec fn is_real_stop(calendar: Calendar, due: Deadline, cause: Cause) -> Boo
   }
 }
 
-// The old counter gave the promised minutes by the hours that it knows, or made its known fault.
-spec fn is_known_answer(undated: Calendar, promise: Promise, answers: Answers) -> Bool {
+// The old counter gave the promised minutes by the hours that it knows, or made its known fault on
+// a day that a single date's line opens.
+spec fn is_excused_by_dates(
+  calendar: Calendar,
+  undated: Calendar,
+  promise: Promise,
+  answers: Answers,
+) -> Bool {
   due = answers.old_due else return false
-  is_counted_with_fault(undated, answers.start, promise, due)
+  is_opened = is_opened_by_single(calendar.schedule.dates.lines, answers.start / per_day)
+  (is_opened and is_counted_with_fault(undated, answers.start, promise, due))
     or (undated.working_minutes(answers.start, due) == promise
       and (undated.works(due - 1) or undated.works(due)))
 }

@@ -46,6 +46,10 @@ pub spec fn is_single_date(lines: [DatedLine], day: Int) -> Bool {
   any line in lines { line is :single(_, _) and line.covers(day) }
 }
 
+pub spec fn is_opened_by_single(lines: [DatedLine], day: Int) -> Bool {
+  any line in lines { line is :single(_, some(_)) and line.covers(day) }
+}
+
 // An office can't have both of these lines.
 pub spec fn clash(line: DatedLine, other: DatedLine) -> Bool {
   match (line, other) {
