@@ -14,7 +14,7 @@
 7. `due` answers or refuses every line that isn't blank, and the deadline that it prints is mine.
 8. The office's hours are the ones in its file. Whatever the order of the lines, a day is decided by the first of these that covers it: a single date's line, a closed range, a range with hours, the weekly hours. Holidays and half days apply to all but the first.
 9. A dated line never changes a day that it doesn't cover.
-10. The office's own dates never hide an unexplained disagreement under another cause.
+10. The office's own dates never hide an unexplained disagreement under another cause, nor the old counter's known fault on a day that no single date's line opens.
 11. A start without seconds gets exactly the answer that it got before starts could have seconds.
 12. A start is accepted exactly when it's a real time, with or without two digits of seconds, and its answer repeats it to the second.
 

@@ -76,7 +76,7 @@ Only working seconds count. So a start's seconds carry over if the office is ope
 
 A cause is only named if it predicts the old deadline to the minute. Anything else is listed as unexplained, and the exit code is then 1. Bad input exits with 2.
 
-The old counter knows nothing of dated lines. If they move a start's new deadline, its disagreement goes under `Office dates`, which doesn't change the exit code. But one that would be unexplained with no dated lines stays unexplained.
+The old counter knows nothing of dated lines. If they move a start's new deadline, its disagreement goes under `Office dates`, which doesn't change the exit code. But one that would be unexplained with no dated lines stays unexplained, and one that would be an old fault stays an old fault, unless a single date's line opens the start's day.
 
 A rollover whose deadline they don't move is only a deliberate change if the office really shuts then, and otherwise goes under `Office dates` too. Its heading names the real stop: lunch if the office reopens that day, or else a half day's closing on a half day that no single date's line decides, or else closing time. Moving the next opening doesn't make it any less deliberate.
 

@@ -113,9 +113,10 @@ spec fn is_undated_cause(
     and if cause is some(named) { fits(undated, promise, answers, named) }
 }
 
-// A disagreement keeps the cause that it would have with no dated lines, if they don't move its
-// deadline or it would be unexplained. But a rollover needs the office to shut at that deadline,
-// and is named for the real stop. Any other is put down to the dated lines.
+// The cause depends on what it would be with no dated lines. An unexplained disagreement stays so.
+// So does an old fault, unless a single date's line opens the start's day and the deadline has
+// moved. A rollover needs the office to shut at the same deadline, and is named for the real stop.
+// Any other disagreement is put down to the dated lines.
 pub spec fn is_cause(
   calendar: Calendar,
   undated: Calendar,
@@ -124,11 +125,13 @@ pub spec fn is_cause(
   cause: Cause?,
 ) -> Bool {
   if answers.old_due == answers.new_due { return cause is none }
+  is_opened = is_opened_by_single(calendar.schedule.dates.lines, answers.start / per_day)
   any due: Deadline, without: Cause? {
     is_undated_cause(undated, promise, Answers { ..answers, new_due: due }, without)
       and match without {
         some(:unexplained) => cause == without
-        some(:holiday_start | :half_day_start) if due == answers.new_due => cause == without
+        some(:holiday_start | :half_day_start) if due == answers.new_due or not is_opened =>
+          cause == without
         some(usual) if usual.is_deliberate and due == answers.new_due and not calendar.works(due) =>
           cause is some(stop) and is_real_stop(calendar, due, stop)
         else => cause == :office_dates
@@ -155,13 +158,17 @@ pub fn cause_with_dates(
   if answers.old_due == answers.new_due { return none }
   due = undated.deadline(answers.start, promise) else panic("a later start's deadline fits")
   without = cause_of(undated, promise, Answers { ..answers, new_due: due })
-  if without == :unexplained { return without }
-  if due != answers.new_due { return :office_dates }
-  if without is some(cause) and cause.is_deliberate {
-    return rollover_cause(calendar, due) else :office_dates
+  is_moved = due != answers.new_due
+  match without {
+    some(:unexplained) => without
+    some(:holiday_start | :half_day_start) => {
+      is_opened = calendar.schedule.dates.has_open_single(answers.start / per_day)
+      if is_moved and is_opened { :office_dates } else { without }
+    }
+    some(cause) if cause.is_deliberate and not is_moved =>
+      rollover_cause(calendar, due) else :office_dates
+    else => :office_dates
   }
-
-  without
 }
 
 // The office, with its dated lines, shuts at this instant, and in the way that the cause says.

@@ -118,3 +118,18 @@ test "an office that works on past midnight doesn't shut then" {
   expect real_cause(sample_calendar("{late} 00:00-01:00"), start, 60) == :office_dates
   expect real_cause(sample_calendar("{late} 00:01-01:00"), start, 60) == :closing_rollover
 }
+
+fn fault_with(dated: Str, start: Str) -> Cause? { cause_with_line(dated, start, 60) }
+
+// Only a single date's line that opens the start's own day can excuse the fault.
+test fault_with {
+  "2027-03-30 closed", "2027-03-26 09:00"                          => :holiday_start
+  "2027-03-27 10:00-14:00", "2027-03-26 09:00"                     => :holiday_start
+  "2027-03-26 closed\n2027-03-30 closed", "2027-03-26 09:00"       => :holiday_start
+  "2027-03-26..2027-03-30 mon-fri 10:00-14:00", "2027-03-26 09:00" => :holiday_start
+  "2027-03-26 10:00-14:00", "2027-03-26 09:00"                     => :office_dates
+  "2027-03-26 07:00-08:00", "2027-03-26 09:00"                     => :holiday_start
+  "2027-12-24 closed", "2027-12-24 11:30"                          => :half_day_start
+  "2027-12-24 closed", "2027-12-24 09:00"                          => :office_dates
+  "2027-12-24 09:00-11:00", "2027-12-24 11:30"                     => :office_dates
+}

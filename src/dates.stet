@@ -121,6 +121,12 @@ pub fn Dates.has_single(self, day: Int) -> Bool {
   @singles.has(day)
 }
 
+pub fn Dates.has_open_single(self, day: Int) -> Bool {
+  claim result == is_opened_by_single(@lines, day)
+
+  @singles.get(day) is some(some(_))
+}
+
 pub fn Dates.hours_on(self, day: Size, weekly: Hours?) -> Hours? {
   claim result == hours_given(@lines, day, weekly)
 
