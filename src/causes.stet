@@ -185,6 +185,56 @@ pub spec fn is_real_stop(calendar: Calendar, due: Deadline, cause: Cause) -> Boo
   }
 }
 
+// With no dated lines, none of the rules about them changes a cause.
+pub proof fn no_dated_lines_change_no_cause(
+  calendar: Calendar,
+  undated: Calendar,
+  promise: Promise,
+  answers: Answers,
+  cause: Cause?,
+) {
+  require calendar.schedule.dates.lines.size == 0 and undated.schedule.dates.lines.size == 0
+  require calendar.schedule.week == undated.schedule.week and calendar.days_off == undated.days_off
+  require calendar.working_minutes(answers.start, answers.new_due) == promise
+  require calendar.works(answers.new_due - 1)
+  require is_cause(calendar, undated, promise, answers, cause)
+  claim is_undated_cause(undated, promise, answers, cause)
+
+  spec midnight = ((answers.new_due - 1) / per_day + 1) * per_day
+  prove every minute: Int { calendar.works(minute) == undated.works(minute) }
+  same_count(calendar, undated, answers.start, answers.new_due)
+  same_count(calendar, undated, answers.new_due, midnight)
+  prove every due: Deadline {
+    if undated.working_minutes(answers.start, due) == promise and undated.works(due - 1) {
+      due == answers.new_due
+    }
+  } by {
+    counts_add_up(undated, answers.start, due)
+    counts_add_up(undated, answers.start, answers.new_due)
+    counts_add_up(undated, due, answers.new_due - 1)
+    counts_add_up(undated, answers.new_due, due - 1)
+  }
+
+  if answers.old_due is some(opening) {
+    counts_add_up(undated, answers.new_due, opening)
+    counts_add_up(undated, answers.new_due + 1, opening)
+    counts_add_up(undated, answers.new_due, midnight)
+    counts_add_up(undated, opening + 1, midnight)
+    counts_add_up(undated, midnight, opening)
+  }
+}
+
+proof fn same_count(calendar: Calendar, other: Calendar, from: Int, to: Int) {
+  require every minute in from..to { calendar.works(minute) == other.works(minute) }
+  decreases max(to - from, 0)
+  claim calendar.working_minutes(from, to) == other.working_minutes(from, to)
+
+  if from < to {
+    prove calendar.works(to - 1) == other.works(to - 1)
+    same_count(calendar, other, from, to - 1)
+  }
+}
+
 // The old counter gave the promised minutes by the hours that it knows, or made its known fault on
 // a day that a single date's line opens.
 spec fn is_excused_by_dates(
