@@ -5,7 +5,7 @@ import ./legacy { OldCounter }
 import ./samples { office_text }
 
 fn with_tool(scene: fn()) {
-  scenarios.run(main, autostart: false, files: [("office", office_text)], scene)
+  scenarios.run(main, autostart: false, files: [("office", "{office_text}\n")], scene)
 }
 
 fn refusal(message: Str) -> CommandResult {
@@ -130,7 +130,7 @@ test "due answers or refuses every line that isn't blank" (
   input = texts.join(line_break) + if ends_with_break { line_break } else { "" }
   ending = problem.map(message => refusal(message)) else CommandResult {}
   with_tool(() => {
-    write_file("always", "mon-sun 00:00-24:00")
+    write_file("always", "mon-sun 00:00-24:00\n")
     expect run_command("due always --within 1h", input: input) == CommandResult { ..ending, stdout }
   })
 }
@@ -182,7 +182,7 @@ test "compare groups the disagreements by cause" with scenarios {
 
     """
   with_tool(() => {
-    write_file("plain", "mon-fri 09:00-17:00")
+    write_file("plain", "mon-fri 09:00-17:00\n")
     expect run_command("compare plain --within 4h --from 2027-12-23 --to 2027-12-27")
       == CommandResult { stdout }
   })
@@ -238,9 +238,9 @@ const nine_to_five =
 
 // Gives `due` the starts that `stdout` repeats.
 fn expect_deadlines(dated: Str, promise: Str, stdout: Str) {
-  input = stdout.lines().map(line => copy line[4..20]).join("\n")
+  input = stdout.lines().map(line => "{line[4..20]}\n").join("")
   with_tool(() => {
-    write_file("dated", nine_to_five + dated)
+    write_file("dated", "{nine_to_five}{dated}\n")
     expect run_command("due dated --within {promise}", input: input) == CommandResult { stdout }
   })
 }
@@ -338,7 +338,7 @@ test "dated lines don't stand in for weekly hours, or lengthen the calendar" wit
     expect run_command("due dated --within 1h")
       == refusal("dated: the office never opens in a usual week, and needs weekly hours")
 
-    write_file("gone", nine_to_five + "2027-01-07..9999-12-31 closed")
+    write_file("gone", nine_to_five + "2027-01-07..9999-12-31 closed\n")
     expect run_command("due gone --within 1h", input: "2027-01-06 16:00\n2027-01-06 16:01")
       == CommandResult {
         ..refusal("line 2: the deadline is after the year 9999"),
@@ -366,7 +366,7 @@ test "compare puts a deadline that a dated line moved under the office's dates" 
 
     """
   with_tool(() => {
-    write_file("dated", nine_to_five + "2023-05-08 closed")
+    write_file("dated", nine_to_five + "2023-05-08 closed\n")
     expect run_command("compare dated --within 1h --from 2023-05-05 --to 2023-05-08 --all")
       == CommandResult { stdout }
   })
@@ -387,7 +387,7 @@ test "compare refuses days from which either method runs past the year 9999" wit
   dated = each("9999-12-31 00:00-24:00", "9999-12-30..9999-12-31 closed")
   day = if dated.ends_with("closed") { "9999-12-29" } else { "9999-12-30" }
   with_tool(() => {
-    write_file("dated", nine_to_five + dated)
+    write_file("dated", "{nine_to_five}{dated}\n")
     expect run_command("compare dated --within 4h --from {day} --to {day}")
       == refusal("the deadlines run past the year 9999")
   })
@@ -411,7 +411,7 @@ test "compare tries the openings and closings that a dated line gives" with scen
 
     """
   with_tool(() => {
-    write_file("dated", nine_to_five + "2027-05-01 10:00-14:00")
+    write_file("dated", nine_to_five + "2027-05-01 10:00-14:00\n")
     expect run_command("compare dated --within 1h --from 2027-05-01 --to 2027-05-03")
       == CommandResult { stdout }
   })
@@ -575,7 +575,7 @@ test "due answers each start in its own form, with seconds or without" with scen
 
 // Gives `due` the starts with seconds that `stdout` repeats.
 fn expect_deadlines_in_seconds(hours: Str, promise: Str, stdout: Str) {
-  input = stdout.lines().map(line => copy line[4..23]).join("\n")
+  input = stdout.lines().map(line => "{line[4..23]}\n").join("")
   with_tool(() => {
     write_file("hours", hours)
     expect run_command("due hours --within {promise}", input: input) == CommandResult { stdout }
