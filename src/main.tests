@@ -655,3 +655,31 @@ test "due stops at a start with seconds that it can't answer" with scenarios {
       == refusal("line 1: the deadline is after the year 9999")
   })
 }
+
+fn warning(place: Str) -> Text {
+  "deadlines: {place}: may be cut short, since it has no line ending\n"
+}
+
+test "due warns of a list whose last line has no ending" with scenarios {
+  input = "2027-03-25 13:00:01\n2027-03-25 13:00"
+  stdout = """
+    thu 2027-03-25 13:00:01 -> tue 2027-03-30 09:00:01
+    thu 2027-03-25 13:00 -> thu 2027-03-25 17:00
+
+    """
+  with_tool(() => {
+    write_file("office.txt", "mon-fri 09:00-17:00\n")
+    expect run_command("due office.txt --within 4h", input: input)
+      == CommandResult { stdout, stderr: warning("line 2") }
+  })
+}
+
+test "due warns of an office's file whose last line has no ending" with scenarios {
+  with_tool(() => {
+    write_file("office.txt", "# Our hours.\nmon-thu 09:00-17:30")
+    expect run_command("due office.txt --within 4h", input: "2027-01-06 09:15\n") == CommandResult {
+      stdout: "wed 2027-01-06 09:15 -> wed 2027-01-06 13:15\n",
+      stderr: warning("office.txt: line 2"),
+    }
+  })
+}
