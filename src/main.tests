@@ -1,5 +1,5 @@
 // These tests run the real main, with the real C code, on a simulated machine.
-import server/scenarios { CommandResult, run_command, write_file }
+import server/scenarios { CommandResult, becomes_true, run_command, start_command, write_file }
 import ./bank_holidays { plain_holidays }
 import ./legacy { OldCounter }
 import ./samples { office_text }
@@ -23,8 +23,9 @@ test "due prints each deadline, from a file or from standard input" with scenari
     """
   with_tool(() => {
     write_file("starts", starts)
-    expect run_command("due office starts --within 4h") == CommandResult { stdout }
-    expect run_command("due office --within 240m", input: starts) == CommandResult { stdout }
+    answered = CommandResult { stdout, stderr: warning("line 5") }
+    expect run_command("due office starts --within 4h") == answered
+    expect run_command("due office --within 240m", input: starts) == answered
   })
 }
 
@@ -128,7 +129,8 @@ test "due answers or refuses every line that isn't blank" (
 
   line_break = if uses_crlf { "\r\n" } else { "\n" }
   input = texts.join(line_break) + if ends_with_break { line_break } else { "" }
-  ending = problem.map(message => refusal(message)) else CommandResult {}
+  ending = problem.map(message => refusal(message))
+    else CommandResult { stderr: warning_for(input, "") }
   with_tool(() => {
     write_file("always", "mon-sun 00:00-24:00\n")
     expect run_command("due always --within 1h", input: input) == CommandResult { ..ending, stdout }
@@ -681,5 +683,81 @@ test "due warns of an office's file whose last line has no ending" with scenario
       stdout: "wed 2027-01-06 09:15 -> wed 2027-01-06 13:15\n",
       stderr: warning("office.txt: line 2"),
     }
+  })
+}
+
+// What an accepted input has to be warned of, if anything. `prefix` names the office's file.
+fn warning_for(input: [u8], prefix: Str) -> Text {
+  lines = (input.strip_prefix("\u{feff}") else input).split('\n').list()
+  if lines[lines.size - 1].all(byte => " \t\r\u{c}".bytes.has(byte)) { return "" }
+  warning("{prefix}line {lines.size}")
+}
+
+// The command reads the file "cut". Wherever that ends, the answer is the same as with a final LF,
+// apart from the warning, which a refused input doesn't get.
+fn expect_every_cut_is_noticed(whole: Str, command: Str, prefix: Str) {
+  with_tool(
+    () => for size in 0..=whole.size {
+      input = whole.bytes[..size]
+      write_file("cut", concat([input, "\n"]))
+      ended = run_command(command, input: "2027-01-06 09:15\n")
+      expect ended.exit_code == 2 or ended.stderr == ""
+
+      write_file("cut", input)
+      stderr = if ended.exit_code == 2 { ended.stderr } else { warning_for(input, prefix) }
+      expect run_command(command, input: "2027-01-06 09:15\n") == CommandResult { ..ended, stderr }
+    }
+  )
+}
+
+test "wherever the starts are cut, a last line that's left unended is warned of" with scenarios {
+  set_time_limit(120s)
+  mark = each("", "\u{feff}")
+  starts = "{mark}2027-03-25 13:00:01\r\n \t\r\n\n 2027-03-25T13:00 \n"
+  expect_every_cut_is_noticed(starts, "due office cut --within 4h", "")
+}
+
+test "wherever the office's file is cut, a last line that's left unended is warned of"
+    with scenarios {
+  set_time_limit(120s)
+  command = each("due cut --within 4h", "compare cut --within 1h --from 2027-01-06 --to 2027-01-06")
+  hours = "\u{feff}wed 09:00-17:30 #\r\n\n \u{c}\n# é\n2027-01-07 closed\n"
+  expect_every_cut_is_noticed(hours, command, "cut: ")
+}
+
+test "each input gets its own warning, or else its own refusal" with scenarios {
+  of_office = warning("hours: line 1")
+  with_tool(() => {
+    write_file("hours", "mon-fri 09:00-17:00")
+    expect run_command("due hours --within 1h", input: "2027-01-06 09:15") == CommandResult {
+      stdout: "wed 2027-01-06 09:15 -> wed 2027-01-06 10:15\n",
+      stderr: of_office + warning("line 1"),
+    }
+
+    bad_start = refusal("line 1: expected a start such as 2027-01-06 09:30")
+    expect run_command("due hours --within 1h", input: "2027-01-06 09:1")
+      == CommandResult { ..bad_start, stderr: of_office + bad_start.stderr }
+
+    too_late = refusal("the deadlines run past the year 9999")
+    expect run_command("compare hours --within 1h --from 9999-12-31 --to 9999-12-31")
+      == CommandResult { ..too_late, stderr: of_office + too_late.stderr }
+
+    write_file("shut", "# No hours")
+    expect run_command("due shut --within 1h", input: "2027-01-06 09:15")
+      == refusal("shut: the office never opens")
+  })
+}
+
+test "due answers each line as it arrives, and only warns once the input has ended" with scenarios {
+  first = "wed 2027-01-06 09:15 -> wed 2027-01-06 10:15\n"
+  with_tool(() => {
+    tool = start_command("due office --within 1h")
+    tool.type_text("2027-01-06 09:15\n2027-01-06 09:15")
+    expect becomes_true(1s, () => tool.stdout() == first)
+    expect tool.wait_for_exit(1s) is none and tool.stderr() == ""
+
+    tool.close_input()
+    expect tool.wait_for_exit(1s) == 0
+    expect tool.stdout() == first + first and tool.stderr() == warning("line 2")
   })
 }
