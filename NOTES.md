@@ -17,6 +17,7 @@
 10. The office's own dates never hide an unexplained disagreement under another cause, nor the old counter's known fault on a day that no single date's line opens.
 11. A start without seconds gets exactly the answer that it got before starts could have seconds.
 12. A start is accepted exactly when it's a real time, with or without two digits of seconds, and its answer repeats it to the second.
+13. An input whose last line isn't blank and has no LF is read like any other, and gets one warning unless it's refused. A warning never changes standard output or the exit code.
 
 ## Other rules
 - Times are on the office's own clock. There are no time zones, and every day has 24 hours.
@@ -36,3 +37,5 @@
 - Two ranges with hours only clash if some date is in both and on a weekday that both name. They clash even if that date is a holiday, or another line decides it.
 - If several of the office's lines are at fault, the first is named. A date in the year 0 doesn't exist.
 - The office's lines end with LF or CR LF. A line with another kind of break inside it, such as CR alone, is refused, since a comment could hide the hours that follow.
+- Each input is warned of by itself. An office's file that's accepted gets its warning at once, even if the starts or the comparison are then refused. The starts get theirs after the last answer.
+- A last line that ends with CR alone has no line ending. In either input, a line is blank if it has only ASCII whitespace.

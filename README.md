@@ -56,6 +56,16 @@ A start may end with a colon and two digits of seconds, from 00 to 59, but no fr
 
 Only working seconds count. So a start's seconds carry over if the office is open then, and any that are left at closing time go on to the next opening. Starts with seconds take about a third longer to answer. The promise, the office's hours and `compare` are in whole minutes.
 
+## Input that may be cut short
+If the last line of the office's file or of the starts isn't blank and doesn't end with LF, it's read as usual, and that input gets one warning on standard error. A comment counts as a line.
+
+    deadlines: office.txt: line 2: may be cut short, since it has no line ending
+    deadlines: line 2: may be cut short, since it has no line ending
+
+The first is for the office's file, in both commands, and the second is for the starts. Standard output and the exit code don't change, and an input that's refused gets only its refusal.
+
+A cut between lines can't be seen, so no warning doesn't mean that the input is whole.
+
 ## Comparing the two methods
 `compare` tries the starts that are within a minute of an opening or a closing, and the working minutes whose deadlines are. Lunch, half days and dated lines count too, and a holiday or a changed day also keeps its weekly openings and closings. It lists three disagreements for each cause, or all of them with `--all`. Other starts, such as those in the middle of a weekend, may disagree too, and aren't counted.
 

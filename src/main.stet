@@ -78,13 +78,20 @@ spec fn has_hours_from(file: cli.File, calendar: Calendar) -> Bool {
   }
 }
 
+fn warn_of_cut(place: Str) {
+  Log.line(
+    "deadlines: {system.unquoted_line(place)}: may be cut short, since it has no line ending"
+  )
+}
+
 fn read_calendar(file: cli.File) -> Calendar {
   claim if succeeds { has_hours_from(file, result) and has_all_holidays(result) }
   claim if fails {
     io.read_text failed _ or office.parse failed _ or Week.of returned none
   }
 
-  given = office.parse(io.read_text(file.path())) catch office.InvalidLine(e) {
+  text = io.read_text(file.path())
+  given = office.parse(text) catch office.InvalidLine(e) {
     fail BadInput { message: "{file.text()}: line {e.line_number}: {e.problem.message}" }
   }
 
@@ -98,6 +105,8 @@ fn read_calendar(file: cli.File) -> Calendar {
     fail BadInput { message: "{file.text()}: the office never opens{hint}" }
   }
 
+  // A file that's refused gets only its refusal, so this comes after those.
+  if office.unended_line(text) is some(number) { warn_of_cut("{file.text()}: line {number}") }
   calendar.with_holidays(Schedule.of(week, given.dates))
 }
 
@@ -181,10 +190,12 @@ fn run(command: Command) -> u8 {
     :due(office_file, starts, options) => {
       calendar = read_calendar(office_file)
       input = io.reader_or_stdin(starts?.path())
-      due.print_deadlines(calendar, input, options.within.promise) catch due.RefusedLine(line) {
+      promise = options.within.promise
+      unended_line = due.print_deadlines(calendar, input, promise) catch due.RefusedLine(line) {
         fail BadInput { message: "line {line.line_number}: {line.problem.message}" }
       }
 
+      if unended_line is some(number) { warn_of_cut("line {number}") }
       0
     }
     :compare(office_file, options) => print_comparison(read_calendar(office_file), options)

@@ -359,3 +359,11 @@ pub fn parse(text: Str) -> OfficeFile {
   office = Office { days, half_day_closing: half_day_closing else default_half_day_closing }
   OfficeFile { office, dates }
 }
+
+// The last line's number, if it isn't blank and has no ending. A comment isn't blank.
+pub fn unended_line(text: Str) -> Int? {
+  if text.ends_with("\n") { return none }
+  lines = text.lines()
+  last = try lines.last()
+  if last.trim().is_empty() { none } else { lines.size }
+}
