@@ -1,8 +1,7 @@
 # Notes
 
 ## Open questions
-- **Do a start's seconds carry over if the office is shut then?** The ticket says that they carry over, and only shows starts in working time. With 09:00-17:00 and four hours, carrying them would make 08:59:30 due at 13:00:30. That's more than was promised, and later than a start at 09:00:00. Rules 1 and 2 are kept, so it counts from the opening and is due at 13:00:00.
-- **What if the seconds would carry a deadline past closing time?** In that office, 13:00:30 would be due at 17:00:30, when it's shut, and 30 working seconds short. Rules 1 and 4 are kept, so it's due at 09:00:30 on the next working day. Lunch and half days are treated alike.
+None.
 
 ## Rules that must always hold
 1. The working time between my start and my deadline is exactly the minutes that I was promised, to the second.
