@@ -64,7 +64,7 @@ If the last line of the office's file or of the starts isn't blank and doesn't e
 
 The first is for the office's file, in both commands, and the second is for the starts. Standard output and the exit code don't change, and an input that's refused gets only its refusal.
 
-A cut between lines can't be seen, so no warning doesn't mean that the input is whole.
+A cut between lines can't be seen, so an input that gets no warning may still be incomplete.
 
 ## Comparing the two methods
 `compare` tries the starts that are within a minute of an opening or a closing, and the working minutes whose deadlines are. Lunch, half days and dated lines count too, and a holiday or a changed day also keeps its weekly openings and closings. It lists three disagreements for each cause, or all of them with `--all`. Other starts, such as those in the middle of a weekend, may disagree too, and aren't counted.
@@ -122,7 +122,8 @@ These hold for any hours, any dated lines, any list of holidays and half days, a
 - The old counter is asked once about each start, with the weekly hours and the same promise. Its answer counts as a disagreement exactly when it differs from the new deadline.
 - With no dated lines, a disagreement is called a deliberate change exactly when the office shuts at the new deadline and next opens at the old one. It's listed under lunch if the office reopens that day. Otherwise it's under a half day's closing or an ordinary one, whichever the day has.
 - With no dated lines, any other disagreement is called an old fault exactly when the start is on a holiday or a half day, and working that day's usual hours gives the old deadline to the minute.
-- If dated lines don't move a start's new deadline, its disagreement has the cause that it would have without them. If they do, it goes under `Office dates`, unless it would be unexplained without them. Then it stays unexplained. So `Office dates` can include a rollover or the old counter's known fault, but no unknown fault.
+- With dated lines, a disagreement is called a deliberate change exactly when it would be without them, they don't move its new deadline, and the office really shuts then. It's listed under the stop that the office really makes.
+- One that would be unexplained without them stays unexplained. One that would be an old fault stays so, unless a single date's line opens the start's day and the new deadline has moved. Any other goes under `Office dates`. So `Office dates` can include a rollover, or the known fault on such a day, but no other fault.
 - The report counts every disagreement under its cause, and lists the first three of each, or all of them with `--all`. The exit code is 1 if any is unexplained, and otherwise 0.
 - Once the command line and the office's file are accepted, a comparison is only refused in two cases. One is that `--from` is before the year 1. The other is that a start at 23:59 on the `--to` day would fall due or roll over past the year 9999, with the dated lines or without them.
 
@@ -136,6 +137,7 @@ The proofs begin with what Stet's library returns for the command line, the offi
 - That a weekday's hours or the half days' closing can't be given twice, even if the two lines agree. Lines that disagree are proved to be refused.
 - The limits on a promise and on lunch, which the proofs take from the code. A promise may be from one minute to 9,999 years. Lunch may be any length, if it begins after opening and ends before closing.
 - The names of the options, that `--from` may be any day up to and including `--to`, and that a bad command line exits with 2.
+- The warning that an input may be cut short, and when it's given.
 - Splitting the input into lines, and the wording of error messages and of each cause.
 
 ## What's checked at run time
