@@ -209,14 +209,11 @@ pub proof fn no_dated_lines_change_no_cause(
       due == answers.new_due
     }
   } by {
-    counts_add_up(undated, answers.start, due)
     counts_add_up(undated, answers.start, answers.new_due)
     counts_add_up(undated, due, answers.new_due - 1)
-    counts_add_up(undated, answers.new_due, due - 1)
   }
 
   if answers.old_due is some(opening) {
-    counts_add_up(undated, answers.new_due, opening)
     counts_add_up(undated, answers.new_due + 1, opening)
     counts_add_up(undated, answers.new_due, midnight)
     counts_add_up(undated, opening + 1, midnight)
@@ -229,10 +226,7 @@ proof fn same_count(calendar: Calendar, other: Calendar, from: Int, to: Int) {
   decreases max(to - from, 0)
   claim calendar.working_minutes(from, to) == other.working_minutes(from, to)
 
-  if from < to {
-    prove calendar.works(to - 1) == other.works(to - 1)
-    same_count(calendar, other, from, to - 1)
-  }
+  if from < to { same_count(calendar, other, from, to - 1) }
 }
 
 // The old counter gave the promised minutes by the hours that it knows, or made its known fault on
