@@ -4,12 +4,50 @@ import ./bank_holidays { plain_holidays }
 import ./legacy { OldCounter }
 import ./samples { office_text }
 
+const nine_to_five = "mon-fri 09:00-17:00\n"
+const with_lunch = "mon-fri 09:00-17:00 lunch 12:00-13:00\n"
+const always_open = "mon-sun 00:00-24:00\n"
+
+// The machine starts with the sample office's hours in the file "office".
 fn with_tool(scene: fn()) {
   scenarios.run(main, autostart: false, files: [("office", "{office_text}\n")], scene)
 }
 
 fn refusal(message: Str) -> CommandResult {
   CommandResult { exit_code: 2, stderr: "deadlines: {message}\n" }
+}
+
+fn warning(place: Str) -> Text {
+  "deadlines: {place}: may be cut short, since it has no line ending\n"
+}
+
+// What an accepted input has to be warned of, if anything. `prefix` names the office's file.
+fn warning_for(input: [u8], prefix: Str) -> Text {
+  lines = (input.strip_prefix("\u{feff}") else input).split('\n').list()
+  if lines[lines.size - 1].all(byte => " \t\r\u{c}".bytes.has(byte)) { return "" }
+  warning("{prefix}line {lines.size}")
+}
+
+// Gives `due` the starts that `stdout` repeats, each between its line's weekday and its arrow.
+fn expect_deadlines(hours: Str, promise: Str, stdout: Str) {
+  var input = ""
+  for line in stdout.lines() {
+    (weekday_and_start, _) = line.cut_text(" -> ")
+    (_, some(start)) = weekday_and_start.cut(' ') else panic("an answer begins with a weekday")
+    input.add("{start}\n")
+  }
+
+  with_tool(() => {
+    write_file("hours", hours)
+    expect run_command("due hours --within {promise}", input: input) == CommandResult { stdout }
+  })
+}
+
+fn expect_report(hours: Str, options: Str, stdout: Str, exit_code: u8 = 0) {
+  with_tool(() => {
+    write_file("hours", hours)
+    expect run_command("compare hours {options}") == CommandResult { exit_code, stdout }
+  })
 }
 
 test "due prints each deadline, from a file or from standard input" with scenarios {
@@ -132,7 +170,7 @@ test "due answers or refuses every line that isn't blank" (
   ending = problem.map(message => refusal(message))
     else CommandResult { stderr: warning_for(input, "") }
   with_tool(() => {
-    write_file("always", "mon-sun 00:00-24:00\n")
+    write_file("always", always_open)
     expect run_command("due always --within 1h", input: input) == CommandResult { ..ending, stdout }
   })
 }
@@ -183,11 +221,7 @@ test "compare groups the disagreements by cause" with scenarios {
       and 4 more
 
     """
-  with_tool(() => {
-    write_file("plain", "mon-fri 09:00-17:00\n")
-    expect run_command("compare plain --within 4h --from 2027-12-23 --to 2027-12-27")
-      == CommandResult { stdout }
-  })
+  expect_report(nine_to_five, "--within 4h --from 2027-12-23 --to 2027-12-27", stdout)
 }
 
 test "compare lists every disagreement if it's asked to" with scenarios {
@@ -215,10 +249,8 @@ test "a disagreement with no known cause makes compare exit with 1" with scenari
 
     """
   OldCounter.add_working_minutes.answer_next(none)
-  with_tool(() => {
-    expect run_command("compare office --within 1h --from 2027-01-06 --to 2027-01-06")
-      == CommandResult { exit_code: 1, stdout }
-  })
+  options = "--within 1h --from 2027-01-06 --to 2027-01-06"
+  expect_report("{office_text}\n", options, stdout, exit_code: 1)
 }
 
 test "compare refuses days that it can't cover" with scenarios {
@@ -235,19 +267,9 @@ test "compare refuses days that it can't cover" with scenarios {
   })
 }
 
-const nine_to_five =
-  "mon 09:00-17:00\ntue 09:00-17:00\nwed 09:00-17:00\nthu 09:00-17:00\nfri 09:00-17:00\n"
-
-// Gives `due` the starts that `stdout` repeats.
-fn expect_deadlines(dated: Str, promise: Str, stdout: Str) {
-  input = stdout.lines().map(line => "{line[4..20]}\n").join("")
-  with_tool(() => {
-    write_file("dated", "{nine_to_five}{dated}\n")
-    expect run_command("due dated --within {promise}", input: input) == CommandResult { stdout }
-  })
-}
-
 test "due keeps one-off closures and openings" with scenarios {
+  day_by_day = ["mon", "tue", "wed", "thu", "fri"].map(day => "{day} 09:00-17:00\n").join("")
+  weekly = each(nine_to_five, day_by_day)
   dated = """
     2022-05-30 09:00-17:00
     2023-05-08 closed
@@ -263,7 +285,7 @@ test "due keeps one-off closures and openings" with scenarios {
     sat 2027-01-09 10:01 -> mon 2027-01-11 09:01
 
     """
-  expect_deadlines(dated, "4h", stdout)
+  expect_deadlines("{weekly}{dated}\n", "4h", stdout)
 }
 
 test "a single date is taken as written, even on a half day or in a closed range" with scenarios {
@@ -280,7 +302,7 @@ test "a single date is taken as written, even on a half day or in a closed range
     fri 2027-12-24 14:01 -> wed 2028-01-05 09:01
 
     """
-  expect_deadlines(dated, "2h", stdout)
+  expect_deadlines("{nine_to_five}{dated}\n", "2h", stdout)
 }
 
 test "a range's hours give way to a closed range and to a holiday" with scenarios {
@@ -297,7 +319,7 @@ test "a range's hours give way to a closed range and to a holiday" with scenario
     tue 2027-08-31 14:00 -> wed 2027-09-01 12:00
 
     """
-  expect_deadlines(dated, "4h", stdout)
+  expect_deadlines("{nine_to_five}{dated}\n", "4h", stdout)
 }
 
 test "a lasting change of hours still closes early on half days" with scenarios {
@@ -313,7 +335,7 @@ test "a lasting change of hours still closes early on half days" with scenarios 
     thu 9999-12-30 17:00 -> fri 9999-12-31 13:00
 
     """
-  expect_deadlines(dated, "6h", stdout)
+  expect_deadlines("{nine_to_five}{dated}\n", "6h", stdout)
 }
 
 test "the later of two dated lines that clash is refused" with scenarios {
@@ -326,7 +348,7 @@ test "the later of two dated lines that clash is refused" with scenarios {
   input = "2027-01-06 09:00\n"
   with_tool(() => {
     write_file("ranges", ranges)
-    write_file("singles", "mon-fri 09:00-17:00\n2027-02-01 closed\n2027-02-01 closed\n")
+    write_file("singles", "{nine_to_five}2027-02-01 closed\n2027-02-01 closed\n")
     expect run_command("due ranges --within 1h", input: input)
       == refusal("ranges: line 4: an earlier range gives hours to one of these dates")
     expect run_command("due singles --within 1h", input: input)
@@ -340,7 +362,7 @@ test "dated lines don't stand in for weekly hours, or lengthen the calendar" wit
     expect run_command("due dated --within 1h")
       == refusal("dated: the office never opens in a usual week, and needs weekly hours")
 
-    write_file("gone", nine_to_five + "2027-01-07..9999-12-31 closed\n")
+    write_file("gone", "{nine_to_five}2027-01-07..9999-12-31 closed\n")
     expect run_command("due gone --within 1h", input: "2027-01-06 16:00\n2027-01-06 16:01")
       == CommandResult {
         ..refusal("line 2: the deadline is after the year 9999"),
@@ -367,17 +389,14 @@ test "compare puts a deadline that a dated line moved under the office's dates" 
       start mon 2023-05-08 16:59  old tue 2023-05-09 09:59  new tue 2023-05-09 10:00
 
     """
-  with_tool(() => {
-    write_file("dated", nine_to_five + "2023-05-08 closed\n")
-    expect run_command("compare dated --within 1h --from 2023-05-05 --to 2023-05-08 --all")
-      == CommandResult { stdout }
-  })
+  hours = "{nine_to_five}2023-05-08 closed\n"
+  expect_report(hours, "--within 1h --from 2023-05-05 --to 2023-05-08 --all", stdout)
 }
 
 test "the office's dates don't hide an unexplained disagreement" with scenarios {
   OldCounter.add_working_minutes.answer_next(none)
   with_tool(() => {
-    write_file("dated", nine_to_five + "2023-05-08 closed")
+    write_file("dated", "{nine_to_five}2023-05-08 closed")
     result = run_command("compare dated --within 1h --from 2023-05-08 --to 2023-05-08")
     (before, after) = result.stdout.cut_text("Unexplained: ")
     expect result.exit_code == 1 and before.contains("own dates (3 starts)")
@@ -412,24 +431,12 @@ test "compare tries the openings and closings that a dated line gives" with scen
       and 4 more
 
     """
-  with_tool(() => {
-    write_file("dated", nine_to_five + "2027-05-01 10:00-14:00\n")
-    expect run_command("compare dated --within 1h --from 2027-05-01 --to 2027-05-03")
-      == CommandResult { stdout }
-  })
-}
-
-// Has `compare` list every disagreement on this day.
-fn expect_report(hours: Str, promise: Str, day: Str, stdout: Str) {
-  with_tool(() => {
-    write_file("hours", hours)
-    expect run_command("compare hours --within {promise} --from {day} --to {day} --all")
-      == CommandResult { stdout }
-  })
+  hours = "{nine_to_five}2027-05-01 10:00-14:00\n"
+  expect_report(hours, "--within 1h --from 2027-05-01 --to 2027-05-03", stdout)
 }
 
 test "compare names no closing time while a dated line keeps the office open" with scenarios {
-  hours = "mon-fri 09:00-17:00\n2027-01-06 09:00-18:00\n"
+  hours = "{nine_to_five}2027-01-06 09:00-18:00\n"
   stdout = """
     Compared 15 starts. The methods disagree at 9.
 
@@ -445,11 +452,11 @@ test "compare names no closing time while a dated line keeps the office open" wi
       start wed 2027-01-06 17:59  old thu 2027-01-07 13:00  new thu 2027-01-07 12:59
 
     """
-  expect_report(hours, "4h", "2027-01-06", stdout)
+  expect_report(hours, "--within 4h --from 2027-01-06 --to 2027-01-06 --all", stdout)
 }
 
 test "compare names no lunch on a day that has none" with scenarios {
-  hours = "mon-fri 09:00-17:00 lunch 12:00-13:00\n2027-01-06 09:00-17:00\n"
+  hours = "{with_lunch}2027-01-06 09:00-17:00\n"
   stdout = """
     Compared 18 starts. The methods disagree at 7.
 
@@ -465,12 +472,12 @@ test "compare names no lunch on a day that has none" with scenarios {
       start wed 2027-01-06 12:59  old wed 2027-01-06 14:00  new wed 2027-01-06 13:59
 
     """
-  expect_report(hours, "1h", "2027-01-06", stdout)
+  expect_report(hours, "--within 1h --from 2027-01-06 --to 2027-01-06 --all", stdout)
 }
 
 test "compare names closing time if the office doesn't reopen after its usual lunch"
     with scenarios {
-  hours = "mon-fri 09:00-17:00 lunch 12:00-13:00\n2027-01-06 09:00-12:00\n"
+  hours = "{with_lunch}2027-01-06 09:00-12:00\n"
   stdout = """
     Compared 15 starts. The methods disagree at 9.
 
@@ -488,12 +495,12 @@ test "compare names closing time if the office doesn't reopen after its usual lu
       start wed 2027-01-06 16:59  old thu 2027-01-07 09:59  new thu 2027-01-07 10:00
 
     """
-  expect_report(hours, "1h", "2027-01-06", stdout)
+  expect_report(hours, "--within 1h --from 2027-01-06 --to 2027-01-06 --all", stdout)
 }
 
 test "compare names no half day's closing on one that's worked in full" with scenarios {
   with_tool(() => {
-    write_file("hours", "mon-fri 09:00-17:00\n2027-12-24 09:00-17:00\n")
+    write_file("hours", "{nine_to_five}2027-12-24 09:00-17:00\n")
     stdout = run_command("compare hours --within 4h --from 2027-12-23 --to 2027-12-23 --all").stdout
     (before, after) = stdout.cut_text("Office dates: ")
     expect not before.contains("half day")
@@ -502,7 +509,7 @@ test "compare names no half day's closing on one that's worked in full" with sce
 }
 
 test "on a half day that a single date opens, moved deadlines are the office's own" with scenarios {
-  hours = "mon-fri 09:00-17:00\n2027-12-24 09:00-18:00\n"
+  hours = "{nine_to_five}2027-12-24 09:00-18:00\n"
   stdout = """
     Compared 18 starts. The methods disagree at 6.
 
@@ -515,11 +522,11 @@ test "on a half day that a single date opens, moved deadlines are the office's o
       start fri 2027-12-24 17:59  old wed 2027-12-29 10:00  new wed 2027-12-29 09:59
 
     """
-  expect_report(hours, "1h", "2027-12-24", stdout)
+  expect_report(hours, "--within 1h --from 2027-12-24 --to 2027-12-24 --all", stdout)
 }
 
 test "a lasting change of hours doesn't hide the old fault on a holiday" with scenarios {
-  hours = "mon-fri 09:00-17:00\n2027-01-01..9999-12-31 mon-thu 08:00-18:00\n"
+  hours = "{nine_to_five}2027-01-01..9999-12-31 mon-thu 08:00-18:00\n"
   stdout = """
     Compared 6 starts. The methods disagree at 6.
 
@@ -534,11 +541,11 @@ test "a lasting change of hours doesn't hide the old fault on a holiday" with sc
       start fri 2027-03-26 17:01  old tue 2027-03-30 10:00  new tue 2027-03-30 09:00
 
     """
-  expect_report(hours, "1h", "2027-03-26", stdout)
+  expect_report(hours, "--within 1h --from 2027-03-26 --to 2027-03-26 --all", stdout)
 }
 
 test "a closed range doesn't hide the old fault on a half day" with scenarios {
-  hours = "mon-fri 09:00-17:00\n2027-12-29..2027-12-31 closed\n"
+  hours = "{nine_to_five}2027-12-29..2027-12-31 closed\n"
   stdout = """
     Compared 12 starts. The methods disagree at 7.
 
@@ -554,7 +561,7 @@ test "a closed range doesn't hide the old fault on a half day" with scenarios {
       start fri 2027-12-24 17:01  old wed 2027-12-29 10:00  new tue 2028-01-04 10:00
 
     """
-  expect_report(hours, "1h", "2027-12-24", stdout)
+  expect_report(hours, "--within 1h --from 2027-12-24 --to 2027-12-24 --all", stdout)
 }
 
 test "due answers each start in its own form, with seconds or without" with scenarios {
@@ -570,17 +577,8 @@ test "due answers each start in its own form, with seconds or without" with scen
 
     """
   with_tool(() => {
-    write_file("plain", "mon-fri 09:00-17:00\n")
+    write_file("plain", nine_to_five)
     expect run_command("due plain --within 4h", input: input) == CommandResult { stdout }
-  })
-}
-
-// Gives `due` the starts with seconds that `stdout` repeats.
-fn expect_deadlines_in_seconds(hours: Str, promise: Str, stdout: Str) {
-  input = stdout.lines().map(line => "{line[4..23]}\n").join("")
-  with_tool(() => {
-    write_file("hours", hours)
-    expect run_command("due hours --within {promise}", input: input) == CommandResult { stdout }
   })
 }
 
@@ -598,7 +596,7 @@ test "seconds carry over lunch, holidays and the office's own dates" with scenar
     fri 2027-12-24 10:40:59 -> tue 2028-01-04 10:10:59
 
     """
-  expect_deadlines_in_seconds(hours, "2h30m", stdout)
+  expect_deadlines(hours, "2h30m", stdout)
 }
 
 test "only a deadline at exactly midnight has the hour 24" with scenarios {
@@ -610,13 +608,7 @@ test "only a deadline at exactly midnight has the hour 24" with scenarios {
     wed 2027-01-06 23:59:59 -> thu 2027-01-07 03:59:59
 
     """
-  input = ["19:59:59", "20:00", "20:00:00", "20:00:01", "23:59:59"]
-    .map(time => "2027-01-06 {time}\n")
-    .join("")
-  with_tool(() => {
-    write_file("always", "mon-sun 00:00-24:00\n")
-    expect run_command("due always --within 4h", input: input) == CommandResult { stdout }
-  })
+  expect_deadlines(always_open, "4h", stdout)
 }
 
 test "due counts only working seconds, around an opening and a closing" with scenarios {
@@ -628,7 +620,7 @@ test "due counts only working seconds, around an opening and a closing" with sce
     wed 2027-01-06 17:00:30 -> thu 2027-01-07 13:00:00
 
     """
-  expect_deadlines_in_seconds(nine_to_five, "4h", stdout)
+  expect_deadlines(nine_to_five, "4h", stdout)
 }
 
 test "due stops at a start with seconds that it can't answer" with scenarios {
@@ -639,7 +631,7 @@ test "due stops at a start with seconds that it can't answer" with scenarios {
   zone = "2027-01-06T09:15:42\n2027-01-06T09:15:42Z\n2027-01-06 11:00\n"
   answered = "wed 2027-01-06 09:15:42 -> wed 2027-01-06 10:15:42\n"
   with_tool(() => {
-    write_file("plain", "mon-fri 09:00-17:00\n")
+    write_file("plain", nine_to_five)
     expect run_command("due plain --within 1m", input: sixty) == CommandResult {
       ..refusal("line 2: {expected}"),
       stdout: "wed 2027-01-06 09:15:59 -> wed 2027-01-06 09:16:59\n",
@@ -658,10 +650,6 @@ test "due stops at a start with seconds that it can't answer" with scenarios {
   })
 }
 
-fn warning(place: Str) -> Text {
-  "deadlines: {place}: may be cut short, since it has no line ending\n"
-}
-
 test "due warns of a list whose last line has no ending" with scenarios {
   input = "2027-03-25 13:00:01\n2027-03-25 13:00"
   stdout = """
@@ -670,7 +658,7 @@ test "due warns of a list whose last line has no ending" with scenarios {
 
     """
   with_tool(() => {
-    write_file("office.txt", "mon-fri 09:00-17:00\n")
+    write_file("office.txt", nine_to_five)
     expect run_command("due office.txt --within 4h", input: input)
       == CommandResult { stdout, stderr: warning("line 2") }
   })
@@ -684,13 +672,6 @@ test "due warns of an office's file whose last line has no ending" with scenario
       stderr: warning("office.txt: line 2"),
     }
   })
-}
-
-// What an accepted input has to be warned of, if anything. `prefix` names the office's file.
-fn warning_for(input: [u8], prefix: Str) -> Text {
-  lines = (input.strip_prefix("\u{feff}") else input).split('\n').list()
-  if lines[lines.size - 1].all(byte => " \t\r\u{c}".bytes.has(byte)) { return "" }
-  warning("{prefix}line {lines.size}")
 }
 
 // The command reads the file "cut". Wherever that ends, the answer is the same as with a final LF,
@@ -728,7 +709,7 @@ test "wherever the office's file is cut, a last line that's left unended is warn
 test "each input gets its own warning, or else its own refusal" with scenarios {
   of_office = warning("hours: line 1")
   with_tool(() => {
-    write_file("hours", "mon-fri 09:00-17:00")
+    write_file("hours", nine_to_five.trim_end())
     expect run_command("due hours --within 1h", input: "2027-01-06 09:15") == CommandResult {
       stdout: "wed 2027-01-06 09:15 -> wed 2027-01-06 10:15\n",
       stderr: of_office + warning("line 1"),
