@@ -40,6 +40,26 @@ test "compare groups the disagreements by cause" with scenarios {
   expect_report(nine_to_five, "--within 4h --from 2027-12-23 --to 2027-12-27", stdout)
 }
 
+test "compare follows deadlines into the next year" with scenarios {
+  stdout = """
+    Compared 21 starts. The methods disagree at 9.
+
+    Deliberate change: a deadline at closing time no longer rolls over (1 start)
+      start thu 2027-12-30 13:00  old fri 2027-12-31 09:00  new thu 2027-12-30 17:00
+
+    Deliberate change: a deadline at a half day's closing no longer rolls over (1 start)
+      start thu 2027-12-30 16:00  old tue 2028-01-04 09:00  new fri 2027-12-31 12:00
+
+    Old fault: the old counter works all of a half day that it starts on (7 starts)
+      start fri 2027-12-31 08:59  old fri 2027-12-31 13:00  new tue 2028-01-04 10:00
+      start fri 2027-12-31 09:00  old fri 2027-12-31 13:00  new tue 2028-01-04 10:00
+      start fri 2027-12-31 09:01  old fri 2027-12-31 13:01  new tue 2028-01-04 10:01
+      and 4 more
+
+    """
+  expect_report(nine_to_five, "--within 4h --from 2027-12-30 --to 2027-12-31", stdout)
+}
+
 test "compare lists every disagreement if it's asked to" with scenarios {
   with_tool(() => {
     stdout =

@@ -1,7 +1,7 @@
 // Tests of the warning that an input may be cut short, in both commands.
 
 import server/scenarios { CommandResult, becomes_true, run_command, start_command, write_file }
-import ./main { nine_to_five, refusal, warning, warning_for, with_tool }
+import ./main { nine_to_five, refusal, warning, warning_for, with_lunch, with_tool }
 
 test "due warns of a list whose last line has no ending" with scenarios {
   input = "2027-03-25 13:00:01\n2027-03-25 13:00"
@@ -17,6 +17,20 @@ test "due warns of a list whose last line has no ending" with scenarios {
   })
 }
 
+test "a last line that ends with CR alone has no ending" with scenarios {
+  stdout = """
+    thu 2027-12-23 16:00 -> wed 2027-12-29 10:00
+    fri 2027-12-31 09:00 -> tue 2028-01-04 11:00
+
+    """
+  with_tool(() => {
+    write_file("office.txt", "mon-fri 09:00-17:00\r\nhalf-days 08:00\r\n")
+    write_file("starts.txt", "\u{feff}2027-12-23 16:00\r\n\r\n2027-12-31 09:00\r")
+    expect run_command("due office.txt starts.txt --within 2h")
+      == CommandResult { stdout, stderr: warning("line 3") }
+  })
+}
+
 test "due warns of an office's file whose last line has no ending" with scenarios {
   with_tool(() => {
     write_file("office.txt", "# Our hours.\nmon-thu 09:00-17:30")
@@ -24,6 +38,24 @@ test "due warns of an office's file whose last line has no ending" with scenario
       stdout: "wed 2027-01-06 09:15 -> wed 2027-01-06 13:15\n",
       stderr: warning("office.txt: line 2"),
     }
+  })
+}
+
+test "compare warns of an office's file that ends inside a comment" with scenarios {
+  stdout = """
+    Compared 18 starts. The methods disagree at 2.
+
+    Deliberate change: a deadline at closing time no longer rolls over (1 start)
+      start wed 2027-01-06 16:00  old thu 2027-01-07 09:00  new wed 2027-01-06 17:00
+
+    Deliberate change: a deadline at the start of lunch no longer rolls over (1 start)
+      start wed 2027-01-06 11:00  old wed 2027-01-06 13:00  new wed 2027-01-06 12:00
+
+    """
+  with_tool(() => {
+    write_file("office.txt", "{with_lunch}# The end")
+    expect run_command("compare office.txt --within 1h --from 2027-01-06 --to 2027-01-06")
+      == CommandResult { stdout, stderr: warning("office.txt: line 2") }
   })
 }
 

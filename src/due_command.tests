@@ -3,7 +3,7 @@
 import time { Date }
 import server/scenarios { CommandResult, run_command, write_file }
 import ./bank_holidays { plain_holidays }
-import ./main { always_open, nine_to_five, refusal, warning, warning_for, with_tool }
+import ./main { always_open, nine_to_five, refusal, warning, warning_for, with_lunch, with_tool }
 
 // Gives `due` the starts that `stdout` repeats, each between its line's weekday and its arrow.
 fn expect_deadlines(hours: Str, promise: Str, stdout: Str) {
@@ -58,6 +58,17 @@ test "due keeps the holidays and half days of every year" with scenarios {
         == years.map(year => "{year.zero_pad(4)}-12-31 12:00")
     }
   })
+}
+
+test "an office that works weekends shuts on a holiday and its substitute, but not on Easter Sunday"
+    with scenarios {
+  stdout = """
+    fri 2027-12-24 11:00 -> wed 2027-12-29 12:00
+    sat 2027-03-27 16:00 -> sun 2027-03-28 12:00
+    sun 2027-03-28 16:00 -> tue 2027-03-30 12:00
+
+    """
+  expect_deadlines("mon-sun 09:00-17:00\n", "4h", stdout)
 }
 
 // The office's own dates.
@@ -133,6 +144,19 @@ test "a lasting change of hours still closes early on half days" with scenarios 
   expect_deadlines("{nine_to_five}{dated}\n", "6h", stdout)
 }
 
+test "a four-day week leaves Friday open until a range closes it" with scenarios {
+  dated = """
+    2027-01-01..9999-12-31 mon-thu 08:00-18:00
+    2027-02-01..9999-12-31 fri closed
+    """
+  stdout = """
+    thu 2027-01-07 16:00 -> fri 2027-01-08 11:00
+    thu 2027-02-04 16:00 -> mon 2027-02-08 10:00
+
+    """
+  expect_deadlines("{nine_to_five}{dated}\n", "4h", stdout)
+}
+
 // Starts with seconds.
 
 test "due answers each start in its own form, with seconds or without" with scenarios {
@@ -163,6 +187,17 @@ test "due counts only working seconds, around an opening and a closing" with sce
 
     """
   expect_deadlines(nine_to_five, "4h", stdout)
+}
+
+test "due counts only working seconds, around lunch and Easter" with scenarios {
+  stdout = """
+    wed 2027-01-06 08:59:30 -> wed 2027-01-06 10:00:00
+    wed 2027-01-06 11:00:30 -> wed 2027-01-06 13:00:30
+    wed 2027-01-06 12:30:45 -> wed 2027-01-06 14:00:00
+    thu 2027-03-25 16:00:01 -> tue 2027-03-30 09:00:01
+
+    """
+  expect_deadlines(with_lunch, "1h", stdout)
 }
 
 test "seconds carry over lunch, holidays and the office's own dates" with scenarios {
@@ -233,6 +268,17 @@ test "due stops at a start with seconds that it can't answer" with scenarios {
       == CommandResult { ..refusal("line 2: {expected}"), stdout: answered }
     expect run_command("due plain --within 1h", input: "9999-12-31 11:00:01")
       == refusal("line 1: the deadline is after the year 9999")
+  })
+}
+
+test "due answers up to the calendar's last closing, and stops a second later" with scenarios {
+  input = "9999-12-31 11:00\n9999-12-31 11:00:01\n2027-01-06 09:00\n"
+  with_tool(() => {
+    write_file("plain", nine_to_five)
+    expect run_command("due plain --within 1h", input: input) == CommandResult {
+      ..refusal("line 2: the deadline is after the year 9999"),
+      stdout: "fri 9999-12-31 11:00 -> fri 9999-12-31 12:00\n",
+    }
   })
 }
 

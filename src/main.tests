@@ -76,6 +76,10 @@ test "dated lines don't stand in for weekly hours, or lengthen the calendar" wit
     expect run_command("due dated --within 1h")
       == refusal("dated: the office never opens in a usual week, and needs weekly hours")
 
+    write_file("lasting", "2027-01-01..9999-12-31 mon-fri 09:00-17:00\n")
+    expect run_command("due lasting --within 1h", input: "2027-01-06 09:00\n")
+      == refusal("lasting: the office never opens in a usual week, and needs weekly hours")
+
     write_file("gone", "{nine_to_five}2027-01-07..9999-12-31 closed\n")
     expect run_command("due gone --within 1h", input: "2027-01-06 16:00\n2027-01-06 16:01")
       == CommandResult {
