@@ -2,7 +2,7 @@
 // since the start. That total is the schedule's, less what holidays and half days have taken.
 
 import ./dates { Dates, is_single_date }
-import ./hours { Hours }
+import ./hours { Hours, WeeklyHours }
 import ./legacy { Holiday, Holidays, Kind, Year }
 import ./minutes { ClockTime, Count, Day, Deadline, Minute, Promise, end_of_calendar, per_day }
 import ./ranges { Range }
@@ -27,10 +27,12 @@ pub type Calendar {
     @worked[i] == @schedule.total(off.shuts(@schedule)) - @lost[i]
   }
 
+pub fn Calendar.weekly(self) -> read WeeklyHours { @schedule.week.hours }
+
 // What it means for the office to work in this minute.
 pub spec fn Calendar.works(self, minute: Int) -> Bool {
   day = minute.floor_div(per_day)
-  is_afternoon = minute.floor_mod(per_day) >= @schedule.week.office.half_day_closing
+  is_afternoon = minute.floor_mod(per_day) >= @weekly().half_day_closing
   is_off = any off in @days_off { off.day == day and (off.kind is :holiday or is_afternoon) }
 
   @schedule.works(minute) and (is_single_date(@schedule.dates.lines, day) or not is_off)
@@ -60,7 +62,7 @@ fn DayOff.shuts(self, schedule: Schedule) -> Size {
   if schedule.dates.has_single(@day) { return @ends() }
   match @kind {
     :holiday => @day * per_day
-    :half_day => @day * per_day + schedule.week.office.half_day_closing
+    :half_day => @day * per_day + schedule.week.hours.half_day_closing
   }
 }
 
@@ -128,7 +130,7 @@ pub fn Calendar.shut_from(self, day: Int) -> ClockTime {
   if @schedule.dates.has_single(day) { return per_day }
   match @kind_of(day) {
     some(:holiday) => 0
-    some(:half_day) => @schedule.week.office.half_day_closing
+    some(:half_day) => @weekly().half_day_closing
     none => per_day
   }
 }

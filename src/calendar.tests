@@ -1,5 +1,5 @@
 import ./dates { DatedLine }
-import ./office { Office }
+import ./hours { WeeklyHours }
 import ./plain_dates { Sketch, dates_of, plain_hours }
 import ./samples { office_text, schedule_of }
 import ./week { Week }
@@ -77,7 +77,7 @@ test "there's no deadline even a second past the end of the calendar" {
 // Counts one second at a time, and its start and its result are in seconds.
 // `kinds` has an item for each of the first days.
 fn plain_deadline(
-  office: Office,
+  weekly: WeeklyHours,
   lines: [DatedLine],
   kinds: [Kind?],
   start: Int,
@@ -86,12 +86,12 @@ fn plain_deadline(
   var day = start / 86_400 - 1, left = promise * 60
   loop {
     day += 1
-    hours = plain_hours(lines, day, office.days[day % 7]) else continue
+    hours = plain_hours(lines, day, weekly.days[day % 7]) else continue
     is_single = lines.any(line => line is :single(date, _) and date == day)
     kind = if day < kinds.size and not is_single { kinds[day] } else { none }
     for time in hours.open.from..hours.open.to {
       if kind == :holiday { continue }
-      if kind == :half_day and time >= office.half_day_closing { continue }
+      if kind == :half_day and time >= weekly.half_day_closing { continue }
       if hours.lunch is some(lunch) and lunch.from <= time < lunch.to { continue }
       begins = day * 86_400 + time * 60
       for second in begins..begins + 60 {
@@ -106,14 +106,14 @@ type EarlyStart = Int where 0 <= it < 21 * per_day
 type ExtraSeconds = Int where 0 <= it < 60
 
 test "it agrees with counting one second at a time" (
-  office: Office,
+  weekly: WeeklyHours,
   sketches: List<Sketch>,
   kinds: List<Kind?>,
   start: EarlyStart,
   extra: ExtraSeconds,
   length: u16,
 ) {
-  week = Week.of(office) else return
+  week = Week.of(weekly) else return
   promise = 1 + Int(length) % (3 * week.total_at(minutes.per_week))  // Up to three weeks' work.
   var days_off = List<DayOff>()
   for day, kind in kinds {
@@ -123,8 +123,8 @@ test "it agrees with counting one second at a time" (
   for dates in [Dates.new(), dates_of(sketches, 0)] {
     calendar = Calendar.of(Schedule.of(week, dates), days_off)
     expect calendar.deadline(start, promise).map(minute => minute * 60)
-      == plain_deadline(office, dates.lines, kinds, start * 60, promise)
+      == plain_deadline(weekly, dates.lines, kinds, start * 60, promise)
     expect calendar.deadline_in_seconds(start * 60 + extra, promise)
-      == plain_deadline(office, dates.lines, kinds, start * 60 + extra, promise)
+      == plain_deadline(weekly, dates.lines, kinds, start * 60 + extra, promise)
   }
 }

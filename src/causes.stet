@@ -48,7 +48,7 @@ fn due_if_first_day_is_ordinary(calendar: Calendar, start: Minute, promise: Prom
   }
 
   // It's before midnight exactly when the first day is enough.
-  proof usual_total_grows(week.office, midnight, due)
+  proof usual_total_grows(week.hours, midnight, due)
   proof counts_add_up(calendar, due + 1, midnight)
   proof counts_add_up(calendar, midnight, due)
   due
@@ -260,10 +260,10 @@ spec fn is_counted_with_fault(
   promise: Promise,
   due: Int,
 ) -> Bool {
-  office = calendar.schedule.week.office
+  weekly = calendar.weekly()
   midnight = (start / per_day + 1) * per_day
-  first_day = usual_total(office, min(due, midnight)) - usual_total(office, start)
-  is_open = if due < midnight { usually_works(office, due) } else { calendar.works(due) }
+  first_day = usual_total(weekly, min(due, midnight)) - usual_total(weekly, start)
+  is_open = if due < midnight { usually_works(weekly, due) } else { calendar.works(due) }
   is_open and first_day + calendar.working_minutes(midnight, due) == promise
 }
 
@@ -279,8 +279,8 @@ proof fn fault_gives_one_deadline(
   }
 
   spec midnight = (start / per_day + 1) * per_day
-  usual_total_grows(calendar.schedule.week.office, due, start)
-  usual_total_grows(calendar.schedule.week.office, due + 1, min(later, midnight))
+  usual_total_grows(calendar.weekly(), due, start)
+  usual_total_grows(calendar.weekly(), due + 1, min(later, midnight))
 }
 
 // What has to be true of a disagreement for it to be put down to this cause, with no dated lines.

@@ -1,6 +1,6 @@
 import ./dates { Dates }
+import ./hours { WeeklyHours }
 import ./legacy
-import ./office { Office }
 import ./plain_dates { Sketch, dates_of }
 import ./samples { at, office_text, sample_calendar }
 import ./schedule { Schedule }
@@ -11,7 +11,7 @@ fn answers_for(calendar: Calendar, start: Minute, promise: Promise, old_due: Min
 }
 
 fn real_cause(calendar: Calendar, start: Minute, promise: Promise) -> Cause? {
-  old_due = legacy.deadline(calendar.schedule.week.office, start, promise)
+  old_due = legacy.deadline(calendar.weekly(), start, promise)
   cause_with_dates(
     calendar,
     calendar.without_dates(),
@@ -59,12 +59,12 @@ test cause_if_old_says {
 }
 
 test "in any office, the known causes explain all that the old counter does" (
-  office: Office,
+  weekly: WeeklyHours,
   sketches: List<Sketch>,
   offset: u8,
   length: u16,
 ) {
-  week = Week.of(office) else return
+  week = Week.of(weekly) else return
   promise = 1 + Int(length) % (3 * week.total_at(minutes.per_week))
   for dates in [Dates.new(), dates_of(sketches, samples.day("2027-12-20"))] {
     christmas = calendar.with_holidays(Schedule.of(week, dates), 2027, 2028)

@@ -30,7 +30,7 @@ spec fn has_every_answer(calendar: Calendar, promise: Promise, outcomes: [Outcom
   calls.size == outcomes.size and every i, outcome in outcomes {
     legacy.is_asked(
       calls[i],
-      calendar.schedule.week.office,
+      calendar.weekly(),
       outcome.answers.start,
       promise,
       outcome.answers.old_due,
@@ -106,7 +106,7 @@ pub fn run(calendar: Calendar, request: Request) -> Findings {
 
       spec earlier = findings.outcomes
       new_due = calendar.deadline(start, promise) else panic("a later start's deadline fits")
-      old_due = legacy.deadline(calendar.schedule.week.office, start, promise)
+      old_due = legacy.deadline(calendar.weekly(), start, promise)
       answers = Answers { start, old_due, new_due }
       cause = causes.cause_with_dates(calendar, undated, promise, answers)
 

@@ -1,4 +1,4 @@
-// One day's hours, and the running total of working minutes within that day.
+// The hours of a day and of a week, and the running total of working minutes within a day.
 
 import ./minutes { ClockTime }
 
@@ -6,6 +6,12 @@ import ./minutes { ClockTime }
 pub data Span { from: ClockTime, to: ClockTime } where from < to
 
 pub data Hours { open: Span, lunch: Span? } where lunch_fits(open, lunch)
+
+// All that the old counter knows of an office. Its own dates are in dates.stet.
+pub data WeeklyHours {
+  days: [Hours?; 7],  // Monday is first, and none is a day that the office doesn't open.
+  half_day_closing: ClockTime,
+}
 
 pub fn lunch_fits(open: Span, lunch: Span?) -> Bool {
   some(span) = lunch else return true

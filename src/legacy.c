@@ -19,19 +19,19 @@ static HolidayList legacy_in_years(int64_t first, int64_t last) {
   return found;
 }
 
-static struct office to_old_office(Office office) {
-  struct office old = {.half_day_closes = office.half_day_closing};
+static struct office to_old_office(WeeklyHours weekly) {
+  struct office old = {.half_day_closes = weekly.half_day_closing};
   for (int weekday = MONDAY; weekday <= SUNDAY; weekday++) {
-    if (!office.days.data[weekday].is_some) continue;
-    Hours hours = office.days.data[weekday].value;
+    if (!weekly.days.data[weekday].is_some) continue;
+    Hours hours = weekly.days.data[weekday].value;
     Span lunch = hours.lunch.is_some ? hours.lunch.value : (Span){0, 0};
     old.days[weekday] = (struct hours){hours.open.from, hours.open.to, lunch.from, lunch.to};
   }
   return old;
 }
 
-static StampOrNone legacy_add_working_minutes(Office office, Stamp start, int64_t promise) {
-  struct office old = to_old_office(office);
+static StampOrNone legacy_add_working_minutes(WeeklyHours weekly, Stamp start, int64_t promise) {
+  struct office old = to_old_office(weekly);
   struct stamp clock = {{start.date.year, start.date.month, start.date.day}, start.minute};
   if (!add_working_minutes(&old, &clock, promise)) return (StampOrNone){.is_some = false};
   return (StampOrNone){.is_some = true, .value = {to_stet_date(clock.date), clock.minute}};

@@ -1,8 +1,8 @@
 // The office's old C module, which is in legacy/. legacy.c answers the ports.
 
 import time { Date }
+import ./hours { WeeklyHours }
 import ./minutes { Minute, Promise, per_day }
-import ./office { Office }
 
 pub type Year = Int where 1 <= it <= 9999
 pub type Kind = holiday | half_day
@@ -21,7 +21,7 @@ pub data Stamp { date: Date, minute: MinuteOfDay }
 
 // The minute-by-minute counter, which only the comparison uses.
 pub port OldCounter {
-  add_working_minutes(office: Office, start: Stamp, promise: Promise) readonly -> Stamp?
+  add_working_minutes(weekly: WeeklyHours, start: Stamp, promise: Promise) readonly -> Stamp?
 }
 
 spec fn is_stamp_of(stamp: Stamp, minute: Minute) -> Bool {
@@ -31,7 +31,7 @@ spec fn is_stamp_of(stamp: Stamp, minute: Minute) -> Bool {
 // This call asked the old counter about this start, and `due` is what it said.
 pub spec fn is_asked(
   call: CallOf<OldCounter.add_working_minutes>,
-  office: Office,
+  weekly: WeeklyHours,
   start: Minute,
   promise: Promise,
   due: Minute?,
@@ -42,19 +42,19 @@ pub spec fn is_asked(
     none => not (answer is some(stamp) and stamp.date.year > 0)
   }
 
-  call.args.office == office
+  call.args.weekly == weekly
     and call.args.promise == promise
     and is_stamp_of(call.args.start, start)
     and is_passed_on
 }
 
 // The old counter's deadline. Returns none if it has none inside the calendar.
-pub fn deadline(office: Office, start: Minute, promise: Promise) -> Minute? {
+pub fn deadline(weekly: WeeklyHours, start: Minute, promise: Promise) -> Minute? {
   claim OldCounter.add_working_minutes.calls.size == 1
-  claim is_asked(OldCounter.add_working_minutes.calls[0], office, start, promise, result)
+  claim is_asked(OldCounter.add_working_minutes.calls[0], weekly, start, promise, result)
 
   stamp = Stamp { date: minutes.date_of(start / per_day), minute: start % per_day }
-  due = try OldCounter.add_working_minutes(office, stamp, promise)
+  due = try OldCounter.add_working_minutes(weekly, stamp, promise)
   day = try minutes.day_of(due.date)
   day * per_day + due.minute
 }

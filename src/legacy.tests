@@ -1,7 +1,7 @@
 // These tests call the real C code.
 
 import ./bank_holidays { plain_holidays }
-import ./samples { at, office_of, office_text }
+import ./samples { at, office_text, weekly_of }
 
 fn days_of(year: Year, kind: Kind) -> Text {
   found = Holidays.in_years(year, year).filter(holiday => holiday.kind == kind)
@@ -22,7 +22,7 @@ test "the holidays of every year follow the published rules" {
 }
 
 fn old_deadline(start: Str, promise: Promise) -> Text {
-  due = deadline(office_of(office_text), at(start), promise) else return "none"
+  due = deadline(weekly_of(office_text), at(start), promise) else return "none"
   minutes.format_start(due)
 }
 
@@ -50,7 +50,7 @@ test "the day that it starts on is counted as an ordinary day" {
 // and a minute more ends at noon unless it's a half day.
 test "the old counter keeps the holidays and half days of every year" {
   set_time_limit(120s)
-  always_open = office_of("mon-sun 00:00-24:00")
+  always_open = weekly_of("mon-sun 00:00-24:00")
   for year in 1..=9999 {
     for off in plain_holidays(year) {
       day = minutes.day_of(off.date) else panic("it's in the year 0")

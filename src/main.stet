@@ -74,7 +74,7 @@ spec fn has_all_holidays(calendar: Calendar) -> Bool {
 spec fn has_hours_from(file: cli.File, calendar: Calendar) -> Bool {
   any io.read_text(path, _) returned text {
     path == file.path()
-      and office.is_as_written(text.lines(), calendar.schedule.week.office, calendar.schedule.dates)
+      and office.is_as_written(text.lines(), calendar.weekly(), calendar.schedule.dates)
   }
 }
 
@@ -95,7 +95,7 @@ fn read_calendar(file: cli.File) -> Calendar {
     fail BadInput { message: "{file.text()}: line {e.line_number}: {e.problem.message}" }
   }
 
-  week = Week.of(given.office) else {
+  week = Week.of(given.weekly) else {
     hint = if given.dates.lines.is_empty() {
       ""
     } else {

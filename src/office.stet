@@ -1,18 +1,12 @@
-// An office's usual hours, and the file that gives them and its own dates.
+// An office, and the file that gives its weekly hours and its own dates.
 
 import time { Date }
 import ./dates { DatedLine, Dates }
-import ./hours { Hours, Span, lunch_fits }
+import ./hours { Hours, Span, WeeklyHours, lunch_fits }
 import ./minutes { ClockTime, Day, Weekday, clock_text }
 import ./ranges { Range }
 
-pub data Office {
-  days: [Hours?; 7],  // Monday is first, and none is a day that the office doesn't open.
-  half_day_closing: ClockTime,
-}
-
-// The old counter is only given `office`.
-pub data OfficeFile { office: Office, dates: Dates }
+pub data Office { weekly: WeeklyHours, dates: Dates }
 
 const default_half_day_closing = 12 * 60
 
@@ -281,14 +275,14 @@ spec fn are_dates_as_written(lines: [Str], given: [DatedLine]) -> Bool {
 }
 
 // The office is the one that these lines describe, and no line is ignored.
-pub spec fn is_as_written(lines: [Str], office: Office, dates: Dates) -> Bool {
+pub spec fn is_as_written(lines: [Str], weekly: WeeklyHours, dates: Dates) -> Bool {
   (every line in lines { is_valid(line) })
-    and are_days_as_written(lines, office.days)
+    and are_days_as_written(lines, weekly.days)
     and are_dates_as_written(lines, dates.lines)
     and (every line in lines {
-      if is_about_half_days(line) { says(line, :half_days(office.half_day_closing)) }
+      if is_about_half_days(line) { says(line, :half_days(weekly.half_day_closing)) }
     })
-    and (office.half_day_closing == 12 * 60 or any line in lines { is_about_half_days(line) })
+    and (weekly.half_day_closing == 12 * 60 or any line in lines { is_about_half_days(line) })
 }
 
 // This line breaks the grammar, or clashes with an earlier one.
@@ -297,8 +291,8 @@ spec fn is_at_fault(lines: [Str], index: Int) -> Bool {
   not is_valid(line) or any earlier in lines[..index] { clash(earlier, line) }
 }
 
-pub fn parse(text: Str) -> OfficeFile {
-  claim if succeeds { is_as_written(text.lines(), result.office, result.dates) }
+pub fn parse(text: Str) -> Office {
+  claim if succeeds { is_as_written(text.lines(), result.weekly, result.dates) }
 
   claim if fails InvalidLine { line_number, .. } { is_at_fault(text.lines(), line_number - 1) }
 
@@ -356,8 +350,8 @@ pub fn parse(text: Str) -> OfficeFile {
     }
   }
 
-  office = Office { days, half_day_closing: half_day_closing else default_half_day_closing }
-  OfficeFile { office, dates }
+  weekly = WeeklyHours { days, half_day_closing: half_day_closing else default_half_day_closing }
+  Office { weekly, dates }
 }
 
 // The last line's number, if it isn't blank and has no ending. A comment isn't blank.

@@ -5,21 +5,21 @@ test "each day gets the hours of its line" {
   long = Hours { open: Span { from: 540, to: 1050 }, lunch: Span { from: 750, to: 810 } }
   short = Hours { open: Span { from: 0, to: 1440 }, lunch: none }
   text = "sun 00:00-24:00 # all day\r\n\n\thalf-days 13:00\ntue-thu  09:00-17:30 lunch 12:30-13:30"
-  expect parse(text).office
-    == Office { days: [none, long, long, long, none, none, short], half_day_closing: 780 }
+  expect parse(text).weekly
+    == WeeklyHours { days: [none, long, long, long, none, none, short], half_day_closing: 780 }
 }
 
-expect parse("mon 09:00-17:00").office.half_day_closing == 720
+expect parse("mon 09:00-17:00").weekly.half_day_closing == 720
 
 // The lines are in reverse order, and may have comments and either line ending.
 test "any office reads back from the way that it's written" (
-  office: Office,
+  weekly: WeeklyHours,
   has_comments: Bool,
   uses_crlf: Bool,
 ) {
   ending = (if has_comments { "\t# mon 09:00-17:00" } else { "" })
     + if uses_crlf { "\r\n" } else { "\n" }
-  expect parse(samples.text_of(office).lines().reversed().join(ending)).office == office
+  expect parse(samples.text_of(weekly).lines().reversed().join(ending)).weekly == weekly
 }
 
 // Every line ending that Unicode has. An editor may begin a new line at any of them.
@@ -35,12 +35,12 @@ table Ending          | text: Str  | is_usual: Bool {
 }
 
 test "however its lines end, an office is read whole or refused where they're run together" (
-  office: Office,
+  weekly: WeeklyHours,
   endings: [Ending; 8],
   has_comment: [Bool; 8],
 ) {
   var text = "# Our hours", refused_line: Int? = none
-  for index, line in samples.text_of(office).lines() {
+  for index, line in samples.text_of(weekly).lines() {
     ending = endings[index]
     text.add(ending.text + line + if has_comment[index] { " # café…" } else { "" })
     if refused_line is none and not ending.is_usual { refused_line = index + 1 }
@@ -48,7 +48,7 @@ test "however its lines end, an office is read whole or refused where they're ru
 
   match refused_line {
     some(number) => expect parse(text) fails InvalidLine { line_number: (number), .. }
-    none => expect parse(text).office == office
+    none => expect parse(text).weekly == weekly
   }
 }
 

@@ -12,15 +12,15 @@ spec fn closes_at(calendar: Calendar, instant: Int) -> Bool {
 // A day off or a changed day keeps its weekly edges, since a method that overlooks it goes wrong at
 // those.
 spec fn is_opening_edge(calendar: Calendar, instant: Int) -> Bool {
-  office = calendar.schedule.week.office
+  weekly = calendar.weekly()
   (not calendar.works(instant - 1) and calendar.works(instant))
-    or (not usually_works(office, instant - 1) and usually_works(office, instant))
+    or (not usually_works(weekly, instant - 1) and usually_works(weekly, instant))
 }
 
 spec fn is_closing_edge(calendar: Calendar, instant: Int) -> Bool {
-  office = calendar.schedule.week.office
+  weekly = calendar.weekly()
   closes_at(calendar, instant)
-    or (usually_works(office, instant - 1) and not usually_works(office, instant))
+    or (usually_works(weekly, instant - 1) and not usually_works(weekly, instant))
 }
 
 spec fn is_near_edge(calendar: Calendar, start: Int) -> Bool {
@@ -44,24 +44,22 @@ pub spec fn is_worth_trying(calendar: Calendar, promise: Promise, start: Minute)
 
 // The times of day at which the old counter may take the office to open or shut.
 fn weekly_times(calendar: Calendar, day: Size) -> List<Int> {
-  spec weekly = calendar.schedule.week.office
   claim every edge in day * per_day..(day + 1) * per_day {
-    if not usually_works(weekly, edge - 1) and usually_works(weekly, edge) {
+    if not usually_works(calendar.weekly(), edge - 1) and usually_works(calendar.weekly(), edge) {
       result.has(edge - day * per_day)
     }
   }
 
   claim every edge in day * per_day + 1..=(day + 1) * per_day {
-    if usually_works(weekly, edge - 1) and not usually_works(weekly, edge) {
+    if usually_works(calendar.weekly(), edge - 1) and not usually_works(calendar.weekly(), edge) {
       result.has(edge - day * per_day)
     }
   }
 
-  office = calendar.schedule.week.office
-  hours = office.days[day % 7] else return []
+  hours = calendar.weekly().days[day % 7] else return []
   var clock_times: List<Int> = [hours.open.from, hours.open.to]
   if hours.lunch is some(lunch) { clock_times.extend([lunch.from, lunch.to]) }
-  if calendar.kind_of(day) == :half_day { clock_times.push(office.half_day_closing) }
+  if calendar.kind_of(day) == :half_day { clock_times.push(calendar.weekly().half_day_closing) }
   clock_times
 }
 
@@ -75,8 +73,7 @@ fn actual_times(calendar: Calendar, day: Size) -> List<Int> {
     if closes_at(calendar, edge) { result.has(edge - day * per_day) }
   }
 
-  schedule = calendar.schedule
-  hours = schedule.dates.hours_on(day, schedule.week.office.days[day % 7]) else return []
+  hours = calendar.schedule.dates.hours_on(day, calendar.weekly().days[day % 7]) else return []
   shuts = calendar.shut_from(day)
   if shuts <= hours.open.from { return [] }
   closing = min(hours.open.to, shuts)

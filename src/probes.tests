@@ -1,5 +1,5 @@
 import ./dates { Dates }
-import ./office { Office }
+import ./hours { WeeklyHours }
 import ./plain_dates { Sketch, dates_of }
 import ./samples { office_text, sample_calendar }
 import ./schedule { Schedule }
@@ -47,12 +47,12 @@ fn is_edge(calendar: Calendar, instant: Minute) -> Bool {
 }
 
 test "no start at an edge, or due at one, is missed" (
-  office: Office,
+  weekly: WeeklyHours,
   sketches: List<Sketch>,
   days: u8,
   length: u16,
 ) {
-  week = Week.of(office) else return
+  week = Week.of(weekly) else return
   promise = 2 + Int(length) % (3 * week.total_at(minutes.per_week))
   first_day = samples.day("2027-12-20")
   for dates in [Dates.new(), dates_of(sketches, first_day)] {

@@ -1,9 +1,9 @@
 // Values that several modules' tests share.
 
 import ./calendar { Calendar }
-import ./hours { Hours }
+import ./hours { Hours, WeeklyHours }
 import ./minutes { Day, Minute, per_day }
-import ./office { Office, OfficeFile }
+import ./office { Office }
 import ./schedule { Schedule }
 import ./week { Week }
 
@@ -13,11 +13,11 @@ pub const office_text = """
   half-days 12:00
   """
 
-fn file_of(text: Str) -> OfficeFile {
+fn office_of(text: Str) -> Office {
   office.parse(text) catch _ { panic("bad sample office") }
 }
 
-pub fn office_of(text: Str) -> Office { file_of(text).office }
+pub fn weekly_of(text: Str) -> WeeklyHours { office_of(text).weekly }
 
 fn clock(time: Int) -> Text { "{(time / 60).zero_pad(2)}:{(time % 60).zero_pad(2)}" }
 
@@ -28,10 +28,10 @@ pub fn hours_text(hours: Hours) -> Text {
 }
 
 // The file that gives these hours.
-pub fn text_of(office: Office) -> Text {
-  var text = "half-days {clock(office.half_day_closing)}\n"
+pub fn text_of(weekly: WeeklyHours) -> Text {
+  var text = "half-days {clock(weekly.half_day_closing)}\n"
   for day, name in ["mon", "tue", "wed", "thu", "fri", "sat", "sun"] {
-    hours = office.days[day] else continue
+    hours = weekly.days[day] else continue
     text.add("{name} {hours_text(hours)}\n")
   }
 
@@ -43,7 +43,7 @@ pub fn at(text: Str) -> Minute { minutes.parse_start(text) else panic("bad sampl
 pub fn day(date: Str) -> Day { at("{date} 00:00") / per_day }
 
 pub fn schedule_of(text: Str) -> Schedule {
-  Schedule.of(Week.of(office_of(text)) else panic("it never opens"), file_of(text).dates)
+  Schedule.of(Week.of(weekly_of(text)) else panic("it never opens"), office_of(text).dates)
 }
 
 // It has the real holidays of 2026 to 2029.

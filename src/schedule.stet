@@ -3,27 +3,26 @@
 // jump whole weeks. Holidays are left to calendar.stet.
 
 import ./dates { DatedLine, Dates, hours_given }
-import ./hours { Hours }
+import ./hours { Hours, WeeklyHours }
 import ./minutes { Count, per_day }
-import ./office { Office }
 import ./week { Week, never_opens, usual_total, usual_total_grows, usually_works }
 
 // What it means for the office to work in this minute, if there's no holiday or half day.
-pub spec fn is_scheduled(office: Office, lines: [DatedLine], minute: Int) -> Bool {
+pub spec fn is_scheduled(weekly: WeeklyHours, lines: [DatedLine], minute: Int) -> Bool {
   day = minute.floor_div(per_day)
   clock_time = minute.floor_mod(per_day)
-  hours = hours_given(lines, day, office.days[day.floor_mod(7)]) else return false
+  hours = hours_given(lines, day, weekly.days[day.floor_mod(7)]) else return false
   if hours.lunch is some(lunch) and lunch.from <= clock_time < lunch.to { return false }
   hours.open.from <= clock_time < hours.open.to
 }
 
 // Those minutes, counted one at a time from the start of the calendar.
-pub spec fn scheduled_total(office: Office, lines: [DatedLine], until: Int) -> Int {
+pub spec fn scheduled_total(weekly: WeeklyHours, lines: [DatedLine], until: Int) -> Int {
   claim 0 <= result <= max(until, 0)
 
   if until <= 0 { return 0 }
-  scheduled_total(office, lines, until - 1)
-    + if is_scheduled(office, lines, until - 1) { 1 } else { 0 }
+  scheduled_total(weekly, lines, until - 1)
+    + if is_scheduled(weekly, lines, until - 1) { 1 } else { 0 }
 }
 
 // It lasts until the next period begins.
@@ -39,7 +38,7 @@ fn Period.total_at(self, instant: Size) -> Int {
 }
 
 spec fn Period.works(self, minute: Int) -> Bool {
-  @week is some(week) and usually_works(week.office, minute)
+  @week is some(week) and usually_works(week.hours, minute)
 }
 
 // The last of these periods lasts for ever.
@@ -58,20 +57,20 @@ pub type Schedule {
     and @periods[0].begins == 0
     and @periods[@periods.size - 1].week is not none
   claim every period in @periods {
-    period.before == scheduled_total(@week.office, @dates.lines, period.begins)
+    period.before == scheduled_total(@week.hours, @dates.lines, period.begins)
   }
   claim every index: Int, minute: Int {
     if is_during(@periods, index, minute) {
-      @periods[index].works(minute) == is_scheduled(@week.office, @dates.lines, minute)
+      @periods[index].works(minute) == is_scheduled(@week.hours, @dates.lines, minute)
     }
   }
 
 pub spec fn Schedule.works(self, minute: Int) -> Bool {
-  is_scheduled(@week.office, @dates.lines, minute)
+  is_scheduled(@week.hours, @dates.lines, minute)
 }
 
 pub spec fn Schedule.total(self, until: Int) -> Int {
-  scheduled_total(@week.office, @dates.lines, until)
+  scheduled_total(@week.hours, @dates.lines, until)
 }
 
 // The days on which a period begins, in order.
@@ -92,24 +91,24 @@ fn cuts(lines: [DatedLine]) -> List<Int> {
   days
 }
 
-// The hours of the seven days from this one.
-fn week_from(office: Office, dates: Dates, first_day: Size) -> Office {
-  claim result.half_day_closing == office.half_day_closing
+// The hours of the seven days from this one, each in its weekday's place.
+fn hours_from(weekly: WeeklyHours, dates: Dates, first_day: Size) -> WeeklyHours {
+  claim result.half_day_closing == weekly.half_day_closing
   claim every weekday in 0..7 {
     result.days[weekday] == hours_given(
       dates.lines,
       first_day + (weekday - first_day).floor_mod(7),
-      office.days[weekday],
+      weekly.days[weekday],
     )
   }
 
   var days: [Hours?; 7] = [none; 7]
   for weekday in 0..7 {
     day = first_day + (weekday - first_day).floor_mod(7)
-    days[weekday] = dates.hours_on(day, office.days[weekday])
+    days[weekday] = dates.hours_on(day, weekly.days[weekday])
   }
 
-  Office { ..office, days }
+  WeeklyHours { ..weekly, days }
 }
 
 pub fn Schedule.of(take week: Week, take dates: Dates) -> Schedule {
@@ -121,13 +120,13 @@ pub fn Schedule.of(take week: Week, take dates: Dates) -> Schedule {
     invariant periods.size == index
     invariant every i, period in periods {
       period.begins == days[i] * per_day
-        and period.before == scheduled_total(week.office, dates.lines, period.begins)
+        and period.before == scheduled_total(week.hours, dates.lines, period.begins)
     }
 
     invariant every i, period in periods {
       every minute: Int {
         if period.begins <= minute and (i + 1 == days.size or minute < days[i + 1] * per_day) {
-          period.works(minute) == is_scheduled(week.office, dates.lines, minute)
+          period.works(minute) == is_scheduled(week.hours, dates.lines, minute)
         }
       }
     }
@@ -136,24 +135,24 @@ pub fn Schedule.of(take week: Week, take dates: Dates) -> Schedule {
 
     begins = day * per_day
     proof if index > 0 {
-      total_in_period(week.office, dates.lines, periods[index - 1], begins)
+      total_in_period(week.hours, dates.lines, periods[index - 1], begins)
     }
 
     before = periods.last()?.total_at(begins) else 0
-    hours = week_from(week.office, dates, day)
+    period_hours = hours_from(week.hours, dates, day)
 
     // That week repeats until the next cut. After the last, it's the usual week.
     prove every minute: Int {
       if begins <= minute and (index + 1 == days.size or minute < days[index + 1] * per_day) {
-        usually_works(hours, minute) == is_scheduled(week.office, dates.lines, minute)
+        usually_works(period_hours, minute) == is_scheduled(week.hours, dates.lines, minute)
       }
     } by {
-      week_repeats(week.office, dates.lines, hours, day, minute)
+      week_repeats(week.hours, dates.lines, period_hours, day, minute)
     }
 
-    prove if index + 1 == days.size { hours == week.office }
-    proof never_opens(hours)
-    periods.push(Period { begins, before, week: Week.of(hours) })
+    prove if index + 1 == days.size { period_hours == week.hours }
+    proof never_opens(period_hours)
+    periods.push(Period { begins, before, week: Week.of(period_hours) })
   }
 
   Schedule { week, dates, periods }
@@ -164,7 +163,7 @@ pub fn Schedule.total_at(self, instant: Size) -> Int {
   claim result == @total(instant)
 
   index = @periods.partition_point(period => period.begins <= instant) - 1
-  proof total_in_period(@week.office, @dates.lines, @periods[index], instant)
+  proof total_in_period(@week.hours, @dates.lines, @periods[index], instant)
   @periods[index].total_at(instant)
 }
 
@@ -179,20 +178,20 @@ pub fn Schedule.reaches(self, total: Int) -> Int {
   period = @periods[index]
   spec is_last = index + 1 == @periods.size
   proof if not is_last {
-    total_in_period(@week.office, @dates.lines, period, @periods[index + 1].begins)
+    total_in_period(@week.hours, @dates.lines, period, @periods[index + 1].begins)
   }
 
   week = period.week else panic("the total only grows in a period that has hours")
   instant = week.reaches(total - period.before + week.total_at(period.begins))
 
   // The instant is inside that period.
-  proof usual_total_grows(week.office, instant, period.begins)
+  proof usual_total_grows(week.hours, instant, period.begins)
   proof if not is_last {
-    usual_total_grows(week.office, @periods[index + 1].begins, instant - 1)
+    usual_total_grows(week.hours, @periods[index + 1].begins, instant - 1)
   }
 
-  proof total_in_period(@week.office, @dates.lines, period, instant)
-  proof total_in_period(@week.office, @dates.lines, period, instant - 1)
+  proof total_in_period(@week.hours, @dates.lines, period, instant)
+  proof total_in_period(@week.hours, @dates.lines, period, instant - 1)
   instant
 }
 
@@ -201,34 +200,34 @@ pub proof fn total_grows(schedule: Schedule, from: Int, to: Int) {
 }
 
 // The running total's formula, for an instant up to which a period's week is kept.
-proof fn total_in_period(office: Office, lines: [DatedLine], period: Period, instant: Int) {
+proof fn total_in_period(weekly: WeeklyHours, lines: [DatedLine], period: Period, instant: Int) {
   require instant >= period.begins
-  require period.before == scheduled_total(office, lines, period.begins)
+  require period.before == scheduled_total(weekly, lines, period.begins)
   require every minute in period.begins..instant {
-    period.works(minute) == is_scheduled(office, lines, minute)
+    period.works(minute) == is_scheduled(weekly, lines, minute)
   }
 
-  claim scheduled_total(office, lines, instant)
+  claim scheduled_total(weekly, lines, instant)
     == period.before + match period.week {
-      some(week) => usual_total(week.office, instant) - usual_total(week.office, period.begins)
+      some(week) => usual_total(week.hours, instant) - usual_total(week.hours, period.begins)
       none => 0
     }
 
-  if instant > period.begins { total_in_period(office, lines, period, instant - 1) }
+  if instant > period.begins { total_in_period(weekly, lines, period, instant - 1) }
 }
 
 // The seven days from `first_day` repeat until a dated line begins or ends.
 proof fn week_repeats(
-  office: Office,
+  weekly: WeeklyHours,
   lines: [DatedLine],
-  hours: Office,
+  period_hours: WeeklyHours,
   first_day: Size,
   minute: Int,
 ) {
   require first_day * per_day <= minute
   require every weekday in 0..7 {
-    hours.days[weekday]
-      == hours_given(lines, first_day + (weekday - first_day).floor_mod(7), office.days[weekday])
+    period_hours.days[weekday]
+      == hours_given(lines, first_day + (weekday - first_day).floor_mod(7), weekly.days[weekday])
   }
 
   require every line in lines {
@@ -236,7 +235,7 @@ proof fn week_repeats(
       and not (first_day <= line.last_day() < minute / per_day)
   }
 
-  claim usually_works(hours, minute) == is_scheduled(office, lines, minute)
+  claim usually_works(period_hours, minute) == is_scheduled(weekly, lines, minute)
 
   spec day = minute / per_day
   spec like = first_day + (day % 7 - first_day).floor_mod(7)

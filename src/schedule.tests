@@ -2,14 +2,14 @@ import ./hours { Span }
 import ./minutes { end_of_calendar, per_week }
 import ./plain_dates { Sketch, dates_of, plain_hours }
 import ./ranges { Range }
-import ./samples { office_of }
+import ./samples { weekly_of }
 
 // The hours change for good after the first week.
 fn changed_to(hours: Hours?) -> Schedule {
   var dates = Dates.new()
   range = Range { first: 7, last: samples.day("9999-12-31"), weekdays: (:mon, :tue) }
   expect dates.add(:range(range, hours))
-  Schedule.of(Week.of(office_of("mon 00:00-01:00")) else panic("it never opens"), dates)
+  Schedule.of(Week.of(weekly_of("mon 00:00-01:00")) else panic("it never opens"), dates)
 }
 
 test "whole weeks are jumped inside a range" {
@@ -25,14 +25,14 @@ test "an office may close for good" {
 }
 
 test "its totals agree with counting one minute at a time" (
-  office: Office,
+  weekly: WeeklyHours,
   sketches: List<Sketch>,
 ) {
-  schedule = Schedule.of(Week.of(office) else return, dates_of(sketches, 0))
+  schedule = Schedule.of(Week.of(weekly) else return, dates_of(sketches, 0))
   var total = 0
   for day in 0..36 {
     expect schedule.total_at(day * per_day) == total
-    hours = plain_hours(schedule.dates.lines, day, office.days[day % 7]) else continue
+    hours = plain_hours(schedule.dates.lines, day, weekly.days[day % 7]) else continue
     for time in hours.open.from..hours.open.to {
       if hours.lunch is some(lunch) and lunch.from <= time < lunch.to { continue }
       total += 1

@@ -1,8 +1,8 @@
-import ./samples { office_of, office_text }
+import ./samples { office_text, weekly_of }
 
-fn week_of(text: Str) -> Week { Week.of(office_of(text)) else panic("it never opens") }
+fn week_of(text: Str) -> Week { Week.of(weekly_of(text)) else panic("it never opens") }
 
-expect Week.of(office_of("half-days 12:00")) is none
+expect Week.of(weekly_of("half-days 12:00")) is none
 
 test "whole weeks are jumped" {
   week = week_of(office_text)
