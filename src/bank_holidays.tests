@@ -1,7 +1,7 @@
 // A second version of the holiday rules, which shares nothing with the C module.
 
 import time { Date }
-import ./legacy { Holiday }
+import ./legacy { ListedDayOff }
 
 fn date_of(year: Int, month: Int, day: Int) -> Date {
   Date.of(year, month, day) else panic("no such date")
@@ -22,7 +22,7 @@ fn easter_sunday(year: Int) -> Date {
   )
 }
 
-pub fn plain_holidays(year: Int) -> List<Holiday> {
+pub fn plain_days_off(year: Int) -> List<ListedDayOff> {
   easter = easter_sunday(year)
   fixed = [date_of(year, 1, 1), date_of(year, 12, 25), date_of(year, 12, 26)]
   var dates: List<Date> = [shifted(easter, -2), shifted(easter, 1)]
@@ -35,10 +35,10 @@ pub fn plain_holidays(year: Int) -> List<Holiday> {
     dates.push(substitute)
   }
 
-  var holidays = dates.map(date => Holiday { date, kind: :holiday })
+  var days_off = dates.map(date => ListedDayOff { date, kind: :holiday })
   for day in [24, 31] {
-    holidays.push(Holiday { date: date_of(year, 12, day), kind: :half_day })
+    days_off.push(ListedDayOff { date: date_of(year, 12, day), kind: :half_day })
   }
 
-  holidays.sorted_by(holiday => holiday.date)
+  days_off.sorted_by(off => off.date)
 }

@@ -3,7 +3,7 @@
 
 import ./dates { Dates, is_single_date }
 import ./hours { Hours, WeeklyHours }
-import ./legacy { Holiday, Holidays, Kind, Year }
+import ./legacy { HolidayRoutine, Kind, ListedDayOff, Year }
 import ./minutes { ClockTime, Count, Day, Deadline, Minute, Promise, end_of_calendar, per_day }
 import ./ranges { Range }
 import ./schedule { Schedule, total_grows }
@@ -82,22 +82,22 @@ pub fn Calendar.of(take schedule: Schedule, take days_off: DaysOff) -> Calendar 
 }
 
 // These are its days off, with none added or left out, and each is of the same kind.
-pub spec fn Calendar.has_exactly(self, holidays: [Holiday]) -> Bool {
-  @days_off.size == holidays.size and every i, holiday in holidays {
-    minutes.date_of(@days_off[i].day) == holiday.date and @days_off[i].kind == holiday.kind
+pub spec fn Calendar.has_exactly(self, listed: [ListedDayOff]) -> Bool {
+  @days_off.size == listed.size and every i, off in listed {
+    minutes.date_of(@days_off[i].day) == off.date and @days_off[i].kind == off.kind
   }
 }
 
 // The calendar that has the old module's holidays and half days. Tests ask for fewer years.
-pub fn with_holidays(take schedule: Schedule, first: Year = 1, last: Year = 9999) -> Calendar {
+pub fn with_days_off(take schedule: Schedule, first: Year = 1, last: Year = 9999) -> Calendar {
   claim identical(result.schedule, schedule)
-  claim any Holidays.in_years(from, to) returned holidays {
-    from == first and to == last and result.has_exactly(holidays)
+  claim any HolidayRoutine.days_off(from, to) returned listed {
+    from == first and to == last and result.has_exactly(listed)
   }
 
-  days_off = Holidays.in_years(first, last).map(holiday => {
-    day = minutes.day_of(holiday.date) else panic("the old module listed a day in the year 0")
-    DayOff { day, kind: holiday.kind }
+  days_off = HolidayRoutine.days_off(first, last).map(off => {
+    day = minutes.day_of(off.date) else panic("the old module listed a day in the year 0")
+    DayOff { day, kind: off.kind }
   })
 
   Calendar.of(schedule, days_off)

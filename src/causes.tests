@@ -67,7 +67,7 @@ test "in any office, the known causes explain all that the old counter does" (
   week = Week.of(weekly) else return
   promise = 1 + Int(length) % (3 * week.total_at(minutes.per_week))
   for dates in [Dates.new(), dates_of(sketches, samples.day("2027-12-20"))] {
-    christmas = calendar.with_holidays(Schedule.of(week, dates), 2027, 2028)
+    christmas = calendar.with_days_off(Schedule.of(week, dates), 2027, 2028)
     for start in at("2027-12-23 00:00") + offset..at("2028-01-05 00:00") by 131 {
       expect real_cause(christmas, start, promise) != :unexplained
     }

@@ -2,7 +2,7 @@
 
 import time { Date }
 import server/scenarios { CommandResult, run_command, write_file }
-import ./bank_holidays { plain_holidays }
+import ./bank_holidays { plain_days_off }
 import ./main { always_open, nine_to_five, refusal, warning, warning_for, with_lunch, with_tool }
 
 // Gives `due` the starts that `stdout` repeats, each between its line's weekday and its arrow.
@@ -45,7 +45,7 @@ test "due keeps the holidays and half days of every year" with scenarios {
   var years_by_length = Map<Int, List<Int>>()
   for year in 1..=9999 {
     days = Date { year, month: 12, day: 31 }.day_of_year()
-    hours_off = plain_holidays(year).sum(off => if off.kind is :holiday { 24 } else { 12 })
+    hours_off = plain_days_off(year).sum(off => if off.kind is :holiday { 24 } else { 12 })
     years_by_length.get_or_insert(days * 24 - hours_off, []).push(year)
   }
 

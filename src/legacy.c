@@ -9,12 +9,13 @@ static TimeDate to_stet_date(struct date date) {
   return (TimeDate){.year = date.year, .month = date.month, .day = date.day};
 }
 
-static HolidayList legacy_in_years(int64_t first, int64_t last) {
-  HolidayList found = {0};
+static ListedDayOffList legacy_days_off(int64_t first, int64_t last) {
+  ListedDayOffList found = {0};
   for (struct date date = {first, 1, 1}; date.year <= last; date = day_after(date)) {
     enum day_kind kind = kind_of_day(date);
     if (kind == ORDINARY_DAY) continue;
-    stet_push(&found, (Holiday){to_stet_date(date), kind == HOLIDAY ? Kind_holiday : Kind_half_day});
+    ListedDayOff off = {to_stet_date(date), kind == HOLIDAY ? Kind_holiday : Kind_half_day};
+    stet_push(&found, off);
   }
   return found;
 }

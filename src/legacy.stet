@@ -7,13 +7,13 @@ import ./minutes { Minute, Promise, per_day }
 pub type Year = Int where 1 <= it <= 9999
 pub type Kind = holiday | half_day
 
-// A day on which the office doesn't keep its usual hours.
-pub data Holiday { date: Date, kind: Kind }
+// A holiday or a half day, as the routine lists it.
+pub data ListedDayOff { date: Date, kind: Kind }
 
 // The holiday routine, which both methods use.
-pub port Holidays {
+pub port HolidayRoutine {
   // Lists the holidays and half days of these years, in order.
-  in_years(first: Year, last: Year) readonly -> List<Holiday>
+  days_off(first: Year, last: Year) readonly -> List<ListedDayOff>
 }
 
 pub type MinuteOfDay = Int where 0 <= it < per_day

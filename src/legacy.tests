@@ -1,11 +1,11 @@
 // These tests call the real C code.
 
-import ./bank_holidays { plain_holidays }
+import ./bank_holidays { plain_days_off }
 import ./samples { at, office_text, weekly_of }
 
 fn days_of(year: Year, kind: Kind) -> Text {
-  found = Holidays.in_years(year, year).filter(holiday => holiday.kind == kind)
-  found.map(holiday => "{holiday.date.month.zero_pad(2)}-{holiday.date.day.zero_pad(2)}").join(" ")
+  found = HolidayRoutine.days_off(year, year).filter(off => off.kind == kind)
+  found.map(off => "{off.date.month.zero_pad(2)}-{off.date.day.zero_pad(2)}").join(" ")
 }
 
 // New Year's Day, Christmas Day and Boxing Day are listed even when they fall on a weekend.
@@ -18,7 +18,9 @@ test days_of {
 }
 
 test "the holidays of every year follow the published rules" {
-  for year in 1..=9999 { expect Holidays.in_years(year, year) == plain_holidays(year) }
+  for year in 1..=9999 {
+    expect HolidayRoutine.days_off(year, year) == plain_days_off(year)
+  }
 }
 
 fn old_deadline(start: Str, promise: Promise) -> Text {
@@ -52,7 +54,7 @@ test "the old counter keeps the holidays and half days of every year" {
   set_time_limit(120s)
   always_open = weekly_of("mon-sun 00:00-24:00")
   for year in 1..=9999 {
-    for off in plain_holidays(year) {
+    for off in plain_days_off(year) {
       day = minutes.day_of(off.date) else panic("it's in the year 0")
       if day == 0 { continue }
       midnight = day * per_day

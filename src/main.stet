@@ -8,15 +8,15 @@ import ./calendar { Calendar }
 import ./comparison
 import ./due
 import ./findings { printed_lines }
-import ./legacy { Holidays }
+import ./legacy { HolidayRoutine }
 import ./minutes { Day, Promise }
 import ./office
 import ./schedule { Schedule }
 import ./week { Week }
 
 // No command works out a deadline by any other calendar.
-claim before Calendar.deadline(calendar, _, _) { has_all_holidays(calendar) }
-claim before Calendar.deadline_in_seconds(calendar, _, _) { has_all_holidays(calendar) }
+claim before Calendar.deadline(calendar, _, _) { has_all_days_off(calendar) }
+claim before Calendar.deadline_in_seconds(calendar, _, _) { has_all_days_off(calendar) }
 
 // Apart from its help, it prints nothing but deadlines and the comparison's report.
 claim never uses Stdout except [cli.read, cli.report, due.print_deadlines, print_comparison]
@@ -65,9 +65,9 @@ PromiseOption is FromText {
 type BadInput { message: Text }
 
 // The calendar has the old routine's holidays and half days, for every year.
-spec fn has_all_holidays(calendar: Calendar) -> Bool {
-  any Holidays.in_years(first, last) returned holidays {
-    first == 1 and last == 9999 and calendar.has_exactly(holidays)
+spec fn has_all_days_off(calendar: Calendar) -> Bool {
+  any HolidayRoutine.days_off(first, last) returned listed {
+    first == 1 and last == 9999 and calendar.has_exactly(listed)
   }
 }
 
@@ -85,7 +85,7 @@ fn warn_of_cut(place: Str) {
 }
 
 fn read_calendar(file: cli.File) -> Calendar {
-  claim if succeeds { has_hours_from(file, result) and has_all_holidays(result) }
+  claim if succeeds { has_hours_from(file, result) and has_all_days_off(result) }
   claim if fails {
     io.read_text failed _ or office.parse failed _ or Week.of returned none
   }
@@ -107,7 +107,7 @@ fn read_calendar(file: cli.File) -> Calendar {
 
   // A file that's refused gets only its refusal, so this comes after those.
   if office.unended_line(text) is some(number) { warn_of_cut("{file.text()}: line {number}") }
-  calendar.with_holidays(Schedule.of(week, given.dates))
+  calendar.with_days_off(Schedule.of(week, given.dates))
 }
 
 fn day_of(date: Date) -> Day {
@@ -158,7 +158,7 @@ fn run(command: Command) -> u8 {
   claim before due.print_deadlines(calendar, input, promise) {
     command is :due(office_file, starts, options)
       and has_hours_from(office_file, calendar)
-      and has_all_holidays(calendar)
+      and has_all_days_off(calendar)
       and promise == options.within.promise
       and any io.reader_or_stdin(path) returned opened {
         path == starts?.path() and identical(input, opened)
@@ -168,7 +168,7 @@ fn run(command: Command) -> u8 {
   claim before print_comparison(calendar, passed) {
     command is :compare(office_file, options)
       and has_hours_from(office_file, calendar)
-      and has_all_holidays(calendar)
+      and has_all_days_off(calendar)
       and passed == options
   }
 

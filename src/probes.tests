@@ -56,7 +56,7 @@ test "no start at an edge, or due at one, is missed" (
   promise = 2 + Int(length) % (3 * week.total_at(minutes.per_week))
   first_day = samples.day("2027-12-20")
   for dates in [Dates.new(), dates_of(sketches, first_day)] {
-    christmas = calendar.with_holidays(Schedule.of(week, dates), 2027, 2028)
+    christmas = calendar.with_days_off(Schedule.of(week, dates), 2027, 2028)
     expect_none_missed(christmas, first_day + days % 16, promise)
   }
 }

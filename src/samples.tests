@@ -48,5 +48,5 @@ pub fn schedule_of(text: Str) -> Schedule {
 
 // It has the real holidays of 2026 to 2029.
 pub fn sample_calendar(text: Str = office_text) -> Calendar {
-  calendar.with_holidays(schedule_of(text), 2026, 2029)
+  calendar.with_days_off(schedule_of(text), 2026, 2029)
 }
