@@ -56,15 +56,17 @@ pub spec fn Calendar.working_seconds(self, from: Int, to: Int) -> Int {
   @working_seconds(from, to - 1) + if @works((to - 1).floor_div(60)) { 1 } else { 0 }
 }
 
-// The office is shut from this instant until midnight. A single date's line is taken as it's
+// The office is shut from this time of day until midnight. A single date's line is taken as it's
 // written, so its day loses nothing.
-fn DayOff.shuts(self, schedule: Schedule) -> Size {
-  if schedule.dates.has_single(@day) { return @ends() }
+fn DayOff.shut_from(self, schedule: Schedule) -> ClockTime {
+  if schedule.dates.has_single(@day) { return per_day }
   match @kind {
-    :holiday => @day * per_day
-    :half_day => @day * per_day + schedule.week.hours.half_day_closing
+    :holiday => 0
+    :half_day => schedule.week.hours.half_day_closing
   }
 }
+
+fn DayOff.shuts(self, schedule: Schedule) -> Size { @day * per_day + @shut_from(schedule) }
 
 fn DayOff.ends(self) -> Size { (@day + 1) * per_day }
 
@@ -111,14 +113,18 @@ pub fn Calendar.without_dates(self) -> Calendar {
   Calendar.of(Schedule.of(@schedule.week, Dates.new()), @days_off)
 }
 
+fn Calendar.day_off(self, day: Int) -> DayOff? {
+  off = try @days_off.get(@days_off.partition_point(earlier => earlier.day < day))
+  if off.day == day { off } else { none }
+}
+
 // Returns none for an ordinary day.
 pub fn Calendar.kind_of(self, day: Int) -> Kind? {
   claim every kind: Kind {
     (result == kind) == any off in @days_off { off.day == day and off.kind == kind }
   }
 
-  off = try @days_off.get(@days_off.partition_point(earlier => earlier.day < day))
-  if off.day == day { off.kind } else { none }
+  @day_off(day)?.kind
 }
 
 // The time from which a holiday or a half day shuts the office on this day, or else 24:00.
@@ -127,12 +133,7 @@ pub fn Calendar.shut_from(self, day: Int) -> ClockTime {
     @works(minute) == (@schedule.works(minute) and minute < day * per_day + result)
   }
 
-  if @schedule.dates.has_single(day) { return per_day }
-  match @kind_of(day) {
-    some(:holiday) => 0
-    some(:half_day) => @weekly().half_day_closing
-    none => per_day
-  }
+  @day_off(day)?.shut_from(@schedule) else per_day
 }
 
 // The working minutes before this instant.
