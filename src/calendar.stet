@@ -1,5 +1,8 @@
-// The new method. A deadline is where the running total of working minutes has grown by the promise
-// since the start. That total is the schedule's, less what holidays and half days have taken.
+// The new method's running total of working minutes. It's the schedule's total, less what holidays
+// and half days have taken. The deadlines that follow from it are in calendar/deadlines.stet, and
+// the rules that they keep are in calendar/rules.stet.
+
+part calendar/deadlines, calendar/rules, calendar/lemmas
 
 import ./dates { Dates, is_single_date }
 import ./hours { Hours, WeeklyHours }
@@ -69,6 +72,10 @@ fn DayOff.shut_from(self, schedule: Schedule) -> ClockTime {
 fn DayOff.shuts(self, schedule: Schedule) -> Size { @day * per_day + @shut_from(schedule) }
 
 fn DayOff.ends(self) -> Size { (@day + 1) * per_day }
+
+spec fn minutes_lost(schedule: Schedule, off: DayOff) -> Int {
+  schedule.total(off.ends()) - schedule.total(off.shuts(schedule))
+}
 
 pub fn Calendar.of(take schedule: Schedule, take days_off: DaysOff) -> Calendar {
   claim identical(result.schedule, schedule) and result.days_off == days_off
@@ -179,218 +186,4 @@ pub fn Calendar.working_minute_after(self, total: Int) -> Int {
   claim @working_minutes(0, result) == total and @works(result)
 
   @reaches(total + 1) - 1
-}
-
-// Returns none if the calendar ends first.
-pub fn Calendar.deadline(self, start: Minute, promise: Promise) -> Deadline? {
-  claim never panics
-  claim (result is none) == (@working_minutes(start, end_of_calendar) < promise)
-  claim if result is some(due) { @working_minutes(start, due) == promise }
-
-  // It ends a working minute, so it stays at closing time, and is never inside a break.
-  claim if result is some(due) { start < due and @works(due - 1) }
-
-  due = @reaches(@total_at(start) + promise)
-  proof counts_add_up(self, start, due)
-  proof counts_add_up(self, due, start)
-  proof counts_add_up(self, start, end_of_calendar)
-  proof counts_add_up(self, due, end_of_calendar)
-  proof counts_add_up(self, end_of_calendar, due - 1)
-  Deadline.of(due)
-}
-
-// The working seconds before this one. Those of its own minute only count if the office is open.
-fn Calendar.seconds_before(self, second: Second) -> Int {
-  claim result == @working_seconds(0, second)
-
-  proof seconds_from_minutes(self, second)
-  minute = second / per_minute
-  total = @total_at(minute)
-  is_open = @total_at(minute + 1) > total
-  total * per_minute + if is_open { second % per_minute } else { 0 }
-}
-
-// The deadline of a start that has seconds. Returns none if the calendar ends first.
-pub fn Calendar.deadline_in_seconds(self, start: Second, promise: Promise) -> seconds.Deadline? {
-  claim never panics
-  claim (result is none) == (@working_seconds(start, seconds.end_of_calendar) < 60 * promise)
-  claim if result is some(due) { @working_seconds(start, due) == 60 * promise }
-
-  // It ends a working second, so seconds that are left at closing time wait for the next opening.
-  claim if result is some(due) { start < due and @works((due - 1) / 60) }
-
-  before_last = @seconds_before(start) + promise * per_minute - 1
-  last_minute = @working_minute_after(before_last / per_minute)
-  due = last_minute * per_minute + before_last % per_minute + 1
-  proof seconds_from_minutes(self, due - 1)
-  proof seconds_add_up(self, start, due)
-  proof seconds_add_up(self, due, start)
-  proof seconds_add_up(self, start, seconds.end_of_calendar)
-  proof seconds_add_up(self, due, seconds.end_of_calendar)
-  proof seconds_add_up(self, seconds.end_of_calendar, due - 1)
-  seconds.Deadline.of(due)
-}
-
-pub proof fn later_start_is_never_due_earlier(
-  calendar: Calendar,
-  start: Minute,
-  later: Minute,
-  promise: Promise,
-) {
-  require start <= later
-  claim if calendar.deadline(later, promise) is some(later_due) {
-    calendar.deadline(start, promise) is some(due) and due <= later_due
-  }
-}
-
-pub proof fn deadline_stays_at_closing(
-  calendar: Calendar,
-  start: Minute,
-  promise: Promise,
-  closing: Deadline,
-) {
-  require calendar.works(closing - 1) and not calendar.works(closing)
-  require calendar.working_minutes(start, closing) == promise
-  claim calendar.deadline(start, promise) == closing
-
-  counts_add_up(calendar, start, closing)
-  if calendar.deadline(start, promise) is some(due) { counts_add_up(calendar, due, closing - 1) }
-}
-
-// Only a single date's line can open the office on a holiday.
-pub proof fn nothing_falls_due_on_a_holiday(calendar: Calendar, start: Minute, promise: Promise) {
-  claim if calendar.deadline(start, promise) is some(due) {
-    not calendar.days_off.has(DayOff { day: (due - 1) / per_day, kind: :holiday })
-      or is_single_date(calendar.schedule.dates.lines, (due - 1) / per_day)
-  }
-}
-
-// Adding, removing or reordering lines changes nothing on a day, if the same ones cover it.
-pub proof fn only_its_own_lines_change_a_day(calendar: Calendar, other: Calendar, minute: Minute) {
-  spec day = minute / per_day
-  spec (lines, other_lines) = (calendar.schedule.dates.lines, other.schedule.dates.lines)
-
-  require calendar.schedule.week == other.schedule.week and calendar.days_off == other.days_off
-  require every line in lines {
-    if line.covers(day) { other_lines.has(line) }
-  }
-
-  require every line in other_lines {
-    if line.covers(day) { lines.has(line) }
-  }
-
-  claim calendar.works(minute) == other.works(minute)
-}
-
-pub proof fn a_single_date_is_worked_as_written(calendar: Calendar, day: Day, hours: Hours?) {
-  require calendar.schedule.dates.lines.has(:single(day, hours))
-  claim every time in 0..per_day {
-    calendar.works(day * per_day + time)
-      == (hours is some(given)
-        and given.open.from <= time < given.open.to
-        and not (given.lunch is some(lunch) and lunch.from <= time < lunch.to))
-  }
-}
-
-pub proof fn nothing_falls_due_in_a_closed_range(
-  calendar: Calendar,
-  start: Minute,
-  promise: Promise,
-  range: Range,
-) {
-  spec lines = calendar.schedule.dates.lines
-
-  require lines.has(:range(range, none))
-
-  claim if calendar.deadline(start, promise) is some(due) and range.covers((due - 1) / per_day) {
-    is_single_date(lines, (due - 1) / per_day)
-  }
-}
-
-// Adding :00 to a start doesn't move its deadline, so the rules hold for a list that mixes forms.
-pub proof fn both_forms_are_due_together(calendar: Calendar, start: Minute, promise: Promise) {
-  claim match calendar.deadline(start, promise) {
-    some(due) => calendar.deadline_in_seconds(60 * start, promise) == 60 * due
-    none => calendar.deadline_in_seconds(60 * start, promise) is none
-  }
-}
-
-pub proof fn later_second_is_never_due_earlier(
-  calendar: Calendar,
-  start: Second,
-  later: Second,
-  promise: Promise,
-) {
-  require start <= later
-  claim if calendar.deadline_in_seconds(later, promise) is some(later_due) {
-    calendar.deadline_in_seconds(start, promise) is some(due) and due <= later_due
-  }
-}
-
-pub proof fn deadline_in_seconds_stays_at_closing(
-  calendar: Calendar,
-  start: Second,
-  promise: Promise,
-  closing: Deadline,
-) {
-  require calendar.works(closing - 1) and not calendar.works(closing)
-  require calendar.working_seconds(start, 60 * closing) == 60 * promise
-  claim calendar.deadline_in_seconds(start, promise) == 60 * closing
-
-  seconds_add_up(calendar, start, 60 * closing)
-  if calendar.deadline_in_seconds(start, promise) is some(due) {
-    seconds_add_up(calendar, start, due)
-    seconds_add_up(calendar, due, 60 * closing - 1)
-    seconds_add_up(calendar, 60 * closing, due - 1)
-  }
-}
-
-spec fn minutes_lost(schedule: Schedule, off: DayOff) -> Int {
-  schedule.total(off.ends()) - schedule.total(off.shuts(schedule))
-}
-
-pub proof fn counts_add_up(calendar: Calendar, from: Int, to: Int) {
-  claim if 0 <= from <= to {
-    calendar.working_minutes(0, to)
-      == calendar.working_minutes(0, from) + calendar.working_minutes(from, to)
-  }
-}
-
-proof fn seconds_add_up(calendar: Calendar, from: Int, to: Int) {
-  claim if 0 <= from <= to {
-    calendar.working_seconds(0, to)
-      == calendar.working_seconds(0, from) + calendar.working_seconds(from, to)
-  }
-}
-
-proof fn seconds_from_minutes(calendar: Calendar, instant: Int) {
-  require instant >= 0
-  claim calendar.working_seconds(0, instant)
-    == 60 * calendar.working_minutes(0, instant / 60)
-      + if calendar.works(instant / 60) { instant % 60 } else { 0 }
-
-  if instant > 0 { seconds_from_minutes(calendar, instant - 1) }
-}
-
-// The running total's formula, for an instant at which `past` days off are over.
-proof fn total_between_days_off(calendar: Calendar, past: Int, instant: Int) {
-  require 0 <= past <= calendar.days_off.size, instant >= 0
-  require past == 0 or calendar.days_off[past - 1].ends() <= instant
-  require past == calendar.days_off.size or instant <= calendar.days_off[past].ends()
-  decreases instant + past
-
-  spec schedule = calendar.schedule
-  spec counted = if past < calendar.days_off.size {
-    min(instant, calendar.days_off[past].shuts(schedule))
-  } else {
-    instant
-  }
-
-  claim calendar.working_minutes(0, instant) == schedule.total(counted) - calendar.lost[past]
-
-  if past > 0 and instant == calendar.days_off[past - 1].ends() {
-    total_between_days_off(calendar, past - 1, instant)
-  } else if instant > 0 {
-    total_between_days_off(calendar, past, instant - 1)
-  }
 }

@@ -1,7 +1,7 @@
 // Says why the old counter's deadline differs from the new one. A cause is only given if it
 // predicts the old deadline to the minute, so a fault can't hide behind one that's known.
 
-import ./calendar { Calendar, DayOff, counts_add_up }
+import ./calendar { Calendar, DayOff, counts_add_up, same_count }
 import ./dates { is_opened_by_single, is_single_date }
 import ./minutes { Deadline, Minute, Promise, per_day }
 import ./week { usual_total, usual_total_grows, usually_works }
@@ -219,14 +219,6 @@ pub proof fn no_dated_lines_change_no_cause(
     counts_add_up(undated, opening + 1, midnight)
     counts_add_up(undated, midnight, opening)
   }
-}
-
-proof fn same_count(calendar: Calendar, other: Calendar, from: Int, to: Int) {
-  require every minute in from..to { calendar.works(minute) == other.works(minute) }
-  decreases max(to - from, 0)
-  claim calendar.working_minutes(from, to) == other.working_minutes(from, to)
-
-  if from < to { same_count(calendar, other, from, to - 1) }
 }
 
 // The old counter gave the promised minutes by the hours that it knows, or made its known fault on
