@@ -157,6 +157,12 @@ pub fn Calendar.total_at(self, instant: Size) -> Int {
   @schedule.total_at(counted) - @lost[past]
 }
 
+pub fn Calendar.is_open(self, minute: Size) -> Bool {
+  claim result == @works(minute)
+
+  @total_at(minute + 1) > @total_at(minute)
+}
+
 // The first instant at which the running total is `total`, which is the end of a working minute.
 // It may be past the end of the calendar.
 pub fn Calendar.reaches(self, total: Int) -> Int {

@@ -6,7 +6,7 @@ part causes/rules, causes/lemmas
 
 import ./calendar { Calendar, DayOff, counts_add_up, same_count }
 import ./dates { is_opened_by_single, is_single_date }
-import ./minutes { Deadline, Minute, Promise, per_day }
+import ./minutes { Deadline, Minute, Promise, end_of_calendar, per_day }
 import ./week { usual_total, usual_total_grows, usually_works }
 
 pub table Cause     | is_deliberate: Bool | title: Str {
@@ -22,8 +22,8 @@ pub table Cause     | is_deliberate: Bool | title: Str {
 // What the two methods say about one start. The old counter may have no answer.
 pub data Answers { start: Minute, old_due: Minute?, new_due: Deadline }
 
-// `undated` is the office's calendar without its dated lines, and has to have a deadline for this
-// start. Returns none if the two agree.
+// `undated` is the office's calendar without its dated lines. Returns none if the two methods
+// agree.
 pub fn cause_with_dates(
   calendar: Calendar,
   undated: Calendar,
@@ -31,6 +31,7 @@ pub fn cause_with_dates(
   answers: Answers,
 ) -> Cause? {
   proved require undated.schedule.dates.lines.size == 0
+  proved require undated.working_minutes(answers.start, end_of_calendar) >= promise
   proved require calendar.works(answers.new_due - 1)
   claim is_cause(calendar, undated, promise, answers, result)
   claim (result is none) == (answers.old_due == answers.new_due)
@@ -39,8 +40,8 @@ pub fn cause_with_dates(
   claim if result == :office_dates { is_excused_by_dates(calendar, undated, promise, answers) }
 
   if answers.old_due == answers.new_due { return none }
-  due = undated.deadline(answers.start, promise) else panic("a later start's deadline fits")
-  without = cause_of(undated, promise, Answers { ..answers, new_due: due })
+  due = undated.deadline(answers.start, promise) else panic("the caller proves that it fits")
+  without = cause_without_dates(undated, promise, Answers { ..answers, new_due: due })
   is_moved = due != answers.new_due
   match without {
     some(:unexplained) => without
@@ -48,49 +49,49 @@ pub fn cause_with_dates(
       is_opened = calendar.schedule.dates.has_open_single(answers.start / per_day)
       if is_moved and is_opened { :office_dates } else { without }
     }
-    some(cause) if cause.is_deliberate and not is_moved =>
-      rollover_cause(calendar, due) else :office_dates
+    some(cause) if cause.is_deliberate and not is_moved and not calendar.is_open(due) =>
+      rollover_cause(calendar, due)
     else => :office_dates
   }
 }
 
-// The cause in a calendar that has no dated lines. Returns none if the two agree.
-fn cause_of(calendar: Calendar, promise: Promise, answers: Answers) -> Cause? {
-  proved require calendar.schedule.dates.lines.size == 0
-  proved require calendar.working_minutes(answers.start, answers.new_due) == promise
-  proved require calendar.works(answers.new_due - 1)
+// Returns none if the two methods agree.
+fn cause_without_dates(undated: Calendar, promise: Promise, answers: Answers) -> Cause? {
+  proved require undated.schedule.dates.lines.size == 0
+  proved require undated.working_minutes(answers.start, answers.new_due) == promise
+  proved require undated.works(answers.new_due - 1)
   claim (result is none) == (answers.old_due == answers.new_due)
-  claim (result is some(cause) and cause.is_deliberate) == is_rollover(calendar, answers)
+  claim (result is some(cause) and cause.is_deliberate) == is_rollover(undated, answers)
 
   // A deliberate change never gives or takes a working minute.
   claim if result is some(cause) and cause.is_deliberate {
-    answers.old_due is some(due) and calendar.working_minutes(answers.start, due) == promise
+    answers.old_due is some(due) and undated.working_minutes(answers.start, due) == promise
   }
 
-  claim if result is some(cause) { fits(calendar, promise, answers, cause) }
+  claim if result is some(cause) { fits(undated, promise, answers, cause) }
 
   Answers { start, old_due, new_due } = answers
   old_minute = old_due else return :unexplained
   if old_minute == new_due { return none }
 
-  next_opening = calendar.working_minute_after(calendar.total_at(new_due))
+  next_opening = undated.working_minute_after(undated.total_at(new_due))
 
   // Only one working minute has this total before it, and it isn't before the new deadline.
-  proof counts_add_up(calendar, old_minute, new_due - 1)
-  proof counts_add_up(calendar, old_minute + 1, next_opening)
-  proof counts_add_up(calendar, next_opening + 1, old_minute)
+  proof counts_add_up(undated, old_minute, new_due - 1)
+  proof counts_add_up(undated, old_minute + 1, next_opening)
+  proof counts_add_up(undated, next_opening + 1, old_minute)
 
   // The office reopens that day exactly when the next opening is before midnight.
   spec midnight = ((new_due - 1) / per_day + 1) * per_day
-  proof counts_add_up(calendar, new_due, midnight)
-  proof counts_add_up(calendar, next_opening + 1, midnight)
-  proof counts_add_up(calendar, midnight, next_opening)
-  if old_minute == next_opening { return rollover_cause(calendar, new_due) }
+  proof counts_add_up(undated, new_due, midnight)
+  proof counts_add_up(undated, next_opening + 1, midnight)
+  proof counts_add_up(undated, midnight, next_opening)
+  if old_minute == next_opening { return rollover_cause(undated, new_due) }
 
-  kind = calendar.kind_of(start / per_day) else return :unexplained
-  faulty_due = due_if_first_day_is_ordinary(calendar, start, promise)
-  proof fault_gives_one_deadline(calendar, start, promise, old_minute, faulty_due)
-  proof fault_gives_one_deadline(calendar, start, promise, faulty_due, old_minute)
+  kind = undated.kind_of(start / per_day) else return :unexplained
+  faulty_due = due_if_first_day_is_ordinary(undated, start, promise)
+  proof fault_gives_one_deadline(undated, start, promise, old_minute, faulty_due)
+  proof fault_gives_one_deadline(undated, start, promise, faulty_due, old_minute)
   if old_minute != faulty_due { return :unexplained }
   match kind {
     :holiday => :holiday_start
@@ -98,17 +99,15 @@ fn cause_of(calendar: Calendar, promise: Promise, answers: Answers) -> Cause? {
   }
 }
 
-// Names the stop that the office makes at this deadline. Returns none if it goes on working.
-fn rollover_cause(calendar: Calendar, due: Deadline) -> Cause? {
-  proved require calendar.works(due - 1)
-  claim (result is none) == calendar.works(due)
-  claim if result is some(cause) { is_real_stop(calendar, due, cause) }
+// Names the stop that the office makes at this deadline.
+fn rollover_cause(calendar: Calendar, due: Deadline) -> Cause {
+  proved require calendar.works(due - 1) and not calendar.works(due)
+  claim is_real_stop(calendar, due, result)
 
   day = (due - 1) / per_day
-  total = calendar.total_at(due)
-  proof counts_add_up(calendar, due, (day + 1) * per_day)
-  if calendar.total_at(due + 1) > total { return none }
-  if calendar.total_at((day + 1) * per_day) > total { return :lunch_rollover }
+  midnight = (day + 1) * per_day
+  proof counts_add_up(calendar, due, midnight)
+  if calendar.total_at(midnight) > calendar.total_at(due) { return :lunch_rollover }
   is_half_day = calendar.kind_of(day) == :half_day and not calendar.schedule.dates.has_single(day)
   if is_half_day { :half_day_rollover } else { :closing_rollover }
 }

@@ -105,9 +105,14 @@ pub fn run(calendar: Calendar, request: Request) -> Findings {
       invariant covers(calendar, promise, findings.outcomes, from, starts.get(index) else midnight)
 
       spec earlier = findings.outcomes
-      new_due = calendar.deadline(start, promise) else panic("a later start's deadline fits")
+      new_due = calendar.deadline(start, promise) else panic("even the last start has room")
       old_due = legacy.deadline(calendar.weekly(), start, promise)
       answers = Answers { start, old_due, new_due }
+
+      // No start has less room than the last.
+      proof counts_add_up(undated, start, last_start)
+      proof counts_add_up(undated, start, end_of_calendar)
+      proof counts_add_up(undated, last_start, end_of_calendar)
       cause = causes.cause_with_dates(calendar, undated, promise, answers)
 
       // Settling this outcome by itself keeps the proof quick.
