@@ -6,6 +6,7 @@ part causes/rules, causes/lemmas
 
 import ./calendar { Calendar, DayOff, counts_add_up, same_count }
 import ./dates { is_opened_by_single, is_single_date }
+import ./legacy { Kind }
 import ./minutes { Deadline, Minute, Promise, end_of_calendar, per_day }
 import ./week { usual_total, usual_total_grows, usually_works }
 
@@ -22,8 +23,7 @@ pub table Cause     | is_deliberate: Bool | title: Str {
 // What the two methods say about one start. The old counter may have no answer.
 pub data Answers { start: Minute, old_due: Minute?, new_due: Deadline }
 
-// `undated` is the office's calendar without its dated lines. Returns none if the two methods
-// agree.
+// Returns none if the two methods agree. `undated` is `calendar` without its dated lines.
 pub fn cause_with_dates(
   calendar: Calendar,
   undated: Calendar,
@@ -34,7 +34,6 @@ pub fn cause_with_dates(
   proved require undated.working_minutes(answers.start, end_of_calendar) >= promise
   proved require calendar.works(answers.new_due - 1)
   claim is_cause(calendar, undated, promise, answers, result)
-  claim (result is none) == (answers.old_due == answers.new_due)
 
   // The office's dates are never an excuse for an answer that the old counter shouldn't have given.
   claim if result == :office_dates { is_excused_by_dates(calendar, undated, promise, answers) }
@@ -60,15 +59,12 @@ fn cause_without_dates(undated: Calendar, promise: Promise, answers: Answers) ->
   proved require undated.schedule.dates.lines.size == 0
   proved require undated.working_minutes(answers.start, answers.new_due) == promise
   proved require undated.works(answers.new_due - 1)
-  claim (result is none) == (answers.old_due == answers.new_due)
-  claim (result is some(cause) and cause.is_deliberate) == is_rollover(undated, answers)
+  claim is_cause_without_dates(undated, promise, answers, result)
 
   // A deliberate change never gives or takes a working minute.
   claim if result is some(cause) and cause.is_deliberate {
     answers.old_due is some(due) and undated.working_minutes(answers.start, due) == promise
   }
-
-  claim if result is some(cause) { fits(undated, promise, answers, cause) }
 
   Answers { start, old_due, new_due } = answers
   old_minute = old_due else return :unexplained
@@ -80,12 +76,6 @@ fn cause_without_dates(undated: Calendar, promise: Promise, answers: Answers) ->
   proof counts_add_up(undated, old_minute, new_due - 1)
   proof counts_add_up(undated, old_minute + 1, next_opening)
   proof counts_add_up(undated, next_opening + 1, old_minute)
-
-  // The office reopens that day exactly when the next opening is before midnight.
-  spec midnight = ((new_due - 1) / per_day + 1) * per_day
-  proof counts_add_up(undated, new_due, midnight)
-  proof counts_add_up(undated, next_opening + 1, midnight)
-  proof counts_add_up(undated, midnight, next_opening)
   if old_minute == next_opening { return rollover_cause(undated, new_due) }
 
   kind = undated.kind_of(start / per_day) else return :unexplained

@@ -11,17 +11,13 @@ pub data Request { first_day: Day, last_day: Day, promise: Promise, lists_all: B
 
 pub data PastCalendar {}
 
-// The new deadline is right, and so is the cause, which is given exactly when the old one differs.
+// The new deadline is right, and so is the cause.
 spec fn is_judged_rightly(calendar: Calendar, promise: Promise, outcome: Outcome) -> Bool {
   opaque
   answers = outcome.answers
   calendar.working_minutes(answers.start, answers.new_due) == promise
     and calendar.works(answers.new_due - 1)
-    and (outcome.cause is none) == (answers.old_due == answers.new_due)
     and causes.is_cause(calendar, calendar.without_dates(), promise, answers, outcome.cause)
-    and if outcome.cause is some(cause) and cause.is_deliberate {
-      causes.is_real_stop(calendar, answers.new_due, cause)
-    }
 }
 
 // Each answer that the old counter has given has its own outcome.

@@ -2,6 +2,29 @@
 
 part of causes
 
+pub proof fn every_disagreement_has_a_cause(
+  calendar: Calendar,
+  undated: Calendar,
+  promise: Promise,
+  answers: Answers,
+  cause: Cause?,
+) {
+  require is_cause(calendar, undated, promise, answers, cause)
+  claim (cause is none) == (answers.old_due == answers.new_due)
+}
+
+// It's a rollover by the hours that the old counter knows, and the office really makes that stop.
+pub proof fn a_deliberate_change_is_a_real_rollover(
+  calendar: Calendar,
+  undated: Calendar,
+  promise: Promise,
+  answers: Answers,
+  cause: Cause,
+) {
+  require is_cause(calendar, undated, promise, answers, cause) and cause.is_deliberate
+  claim is_rollover(undated, answers) and is_real_stop(calendar, answers.new_due, cause)
+}
+
 // With no dated lines, none of the rules about them changes a cause.
 pub proof fn no_dated_lines_change_no_cause(
   calendar: Calendar,
@@ -15,7 +38,7 @@ pub proof fn no_dated_lines_change_no_cause(
   require calendar.working_minutes(answers.start, answers.new_due) == promise
   require calendar.works(answers.new_due - 1)
   require is_cause(calendar, undated, promise, answers, cause)
-  claim is_undated_cause(undated, promise, answers, cause)
+  claim is_cause_without_dates(undated, promise, answers, cause)
 
   spec midnight = ((answers.new_due - 1) / per_day + 1) * per_day
   prove every minute: Int { calendar.works(minute) == undated.works(minute) }
@@ -28,13 +51,6 @@ pub proof fn no_dated_lines_change_no_cause(
   } by {
     counts_add_up(undated, answers.start, answers.new_due)
     counts_add_up(undated, due, answers.new_due - 1)
-  }
-
-  if answers.old_due is some(opening) {
-    counts_add_up(undated, answers.new_due + 1, opening)
-    counts_add_up(undated, answers.new_due, midnight)
-    counts_add_up(undated, opening + 1, midnight)
-    counts_add_up(undated, midnight, opening)
   }
 }
 

@@ -3,10 +3,7 @@
 
 part of causes
 
-// The cause depends on what it would be with no dated lines. An unexplained disagreement stays so.
-// So does an old fault, unless a single date's line opens the start's day and the deadline has
-// moved. A rollover needs the office to shut at the same deadline, and is named for the real stop.
-// Any other disagreement is put down to the dated lines.
+// The cause depends on what it would be with no dated lines.
 pub spec fn is_cause(
   calendar: Calendar,
   undated: Calendar,
@@ -17,11 +14,15 @@ pub spec fn is_cause(
   if answers.old_due == answers.new_due { return cause is none }
   is_opened = is_opened_by_single(calendar.schedule.dates.lines, answers.start / per_day)
   any due: Deadline, without: Cause? {
-    is_undated_cause(undated, promise, Answers { ..answers, new_due: due }, without)
+    is_cause_without_dates(undated, promise, Answers { ..answers, new_due: due }, without)
       and match without {
         some(:unexplained) => cause == without
+
+        // An old fault stays, unless the deadline moved and a single date's line opens that day.
         some(:holiday_start | :half_day_start) if due == answers.new_due or not is_opened =>
           cause == without
+
+        // A rollover needs the office to shut at the same deadline, and is named for the real stop.
         some(usual) if usual.is_deliberate and due == answers.new_due and not calendar.works(due) =>
           cause is some(stop) and is_real_stop(calendar, due, stop)
         else => cause == :office_dates
@@ -29,39 +30,25 @@ pub spec fn is_cause(
   }
 }
 
-// A cause that fits is given exactly when the deadlines differ, and only the rollover is called
-// deliberate.
-spec fn is_undated_cause(
+// The new deadline is the right one with no dated lines, and the first rule that fits gives the
+// cause.
+spec fn is_cause_without_dates(
   undated: Calendar,
   promise: Promise,
   answers: Answers,
   cause: Cause?,
 ) -> Bool {
-  undated.working_minutes(answers.start, answers.new_due) == promise
-    and undated.works(answers.new_due - 1)
-    and (cause is none) == (answers.old_due == answers.new_due)
-    and (cause is some(found) and found.is_deliberate) == is_rollover(undated, answers)
-    and if cause is some(named) { fits(undated, promise, answers, named) }
-}
+  if undated.working_minutes(answers.start, answers.new_due) != promise { return false }
+  if not undated.works(answers.new_due - 1) { return false }
 
-// What has to be true of a disagreement for it to be put down to this cause, with no dated lines.
-spec fn fits(calendar: Calendar, promise: Promise, answers: Answers, cause: Cause) -> Bool {
-  old_due = answers.old_due else return cause is :unexplained
-  start_day = answers.start / per_day
-  due_day = (answers.new_due - 1) / per_day
-  reopens_that_day = old_due / per_day == due_day
-  is_half_day = calendar.days_off.has(DayOff { day: due_day, kind: :half_day })
-  is_faulty = is_counted_with_fault(calendar, answers.start, promise, old_due)
-  match cause {
-    :closing_rollover => not reopens_that_day and not is_half_day
-    :half_day_rollover => not reopens_that_day and is_half_day
-    :lunch_rollover => reopens_that_day
-    :holiday_start => is_faulty and calendar.days_off.has(DayOff { day: start_day, kind: :holiday })
-    :half_day_start =>
-      is_faulty and calendar.days_off.has(DayOff { day: start_day, kind: :half_day })
-    :office_dates => false
-    :unexplained => not (is_faulty and any off in calendar.days_off { off.day == start_day })
+  if answers.old_due == answers.new_due { return cause is none }
+  if is_rollover(undated, answers) {
+    return cause is some(stop) and is_real_stop(undated, answers.new_due, stop)
   }
+
+  if is_old_fault(undated, promise, answers, :holiday) { return cause == :holiday_start }
+  if is_old_fault(undated, promise, answers, :half_day) { return cause == :half_day_start }
+  cause == :unexplained
 }
 
 // The new deadline is when the office shuts, and the old one is when it next opens.
@@ -72,8 +59,8 @@ spec fn is_rollover(calendar: Calendar, answers: Answers) -> Bool {
     and calendar.works(opening)
 }
 
-// The office, with its dated lines, shuts at this instant, and in the way that the cause says.
-pub spec fn is_real_stop(calendar: Calendar, due: Deadline, cause: Cause) -> Bool {
+// The office shuts at this instant, and in the way that the cause says.
+spec fn is_real_stop(calendar: Calendar, due: Deadline, cause: Cause) -> Bool {
   day = (due - 1) / per_day
   reopens = calendar.working_minutes(due, (day + 1) * per_day) > 0
   is_half_day = calendar.days_off.has(DayOff { day, kind: :half_day })
@@ -84,6 +71,13 @@ pub spec fn is_real_stop(calendar: Calendar, due: Deadline, cause: Cause) -> Boo
     :closing_rollover => not reopens and not is_half_day
     :holiday_start | :half_day_start | :office_dates | :unexplained => false
   }
+}
+
+// The start is on this kind of day off, and the old counter took it for an ordinary day.
+spec fn is_old_fault(calendar: Calendar, promise: Promise, answers: Answers, kind: Kind) -> Bool {
+  old_due = answers.old_due else return false
+  calendar.days_off.has(DayOff { day: answers.start / per_day, kind })
+    and is_counted_with_fault(calendar, answers.start, promise, old_due)
 }
 
 // If the start's day had its usual hours, `due` would be the first working minute after the
