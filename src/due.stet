@@ -2,6 +2,7 @@
 
 import io
 import ./calendar { Calendar }
+import ./lines
 import ./minutes {
   Deadline, Minute, Promise, deadline_text, end_of_calendar, spells_start, start_text,
 }
@@ -92,15 +93,7 @@ spec fn are_answered(calendar: Calendar, promise: Promise) -> Bool {
   }
 }
 
-// Whether `read_line` found an LF after this line, given how many bytes it took from the input. It
-// drops an ending of one or two bytes, and any byte-order mark before the first line.
-fn had_ending(line: [u8], taken: Int) -> Bool {
-  dropped = taken - line.size
-  dropped != 0 and dropped != "\u{feff}".size
-}
-
-// Returns the last line's number if it isn't blank and has no ending.
-pub fn print_deadlines(calendar: Calendar, take starts: io.Reader, promise: Promise) -> Int? {
+pub fn print_deadlines(calendar: Calendar, edit starts: lines.Reader, promise: Promise) {
   // Each line that isn't blank gets its answer, in order, and nothing else is printed.
   claim are_answered(calendar, promise)
   claim if succeeds {
@@ -121,20 +114,15 @@ pub fn print_deadlines(calendar: Calendar, take starts: io.Reader, promise: Prom
   claim never uses Stdin except [io.Reader.read_line]
   claim never uses Stdout except [Console.print]
 
-  var line_number = 0, position = starts.position(), unended_line: Int? = none
+  var line_number = 0
   while starts.read_line() is some(line) {
     invariant are_answered(calendar, promise) and Console.print.calls.size == questions().size
     invariant line_number == io.Reader.read_line.calls.size
 
     line_number += 1
-    taken = starts.position() - position
-    position += taken
     if line.trim().is_empty() { continue }
-    if not had_ending(line, taken) { unended_line = line_number }
     Console.print(answer(calendar, promise, line) catch problem {
       fail RefusedLine { line_number, problem }
     })
   }
-
-  unended_line
 }

@@ -9,6 +9,7 @@ import ./comparison
 import ./due
 import ./findings { printed_lines }
 import ./legacy { HolidayRoutine }
+import ./lines { Tail }
 import ./minutes { Day, Promise }
 import ./office
 import ./schedule { Schedule }
@@ -78,10 +79,16 @@ spec fn has_hours_from(file: cli.File, calendar: Calendar) -> Bool {
   }
 }
 
-fn warn_of_cut(place: Str) {
-  Log.line(
-    "deadlines: {system.unquoted_line(place)}: may be cut short, since it has no line ending"
-  )
+// How a message names a line. Only the office's file is named, and never the file of starts.
+fn place(line_number: Int, file: cli.File? = none) -> Text {
+  prefix = if file is some(named) { "{named.text()}: " } else { "" }
+  "{prefix}line {line_number}"
+}
+
+fn warn_if_cut(tail: Tail, file: cli.File? = none) {
+  if not tail.may_be_cut() { return }
+  line = system.unquoted_line(place(tail.line_number, file))
+  Log.line("deadlines: {line}: may be cut short, since it has no line ending")
 }
 
 fn read_calendar(file: cli.File) -> Calendar {
@@ -92,7 +99,7 @@ fn read_calendar(file: cli.File) -> Calendar {
 
   text = io.read_text(file.path())
   given = office.parse(text) catch office.InvalidLine(e) {
-    fail BadInput { message: "{file.text()}: line {e.line_number}: {e.problem.message}" }
+    fail BadInput { message: "{place(e.line_number, file)}: {e.problem.message}" }
   }
 
   week = Week.of(given.weekly) else {
@@ -106,7 +113,7 @@ fn read_calendar(file: cli.File) -> Calendar {
   }
 
   // A file that's refused gets only its refusal, so this comes after those.
-  if office.unended_line(text) is some(number) { warn_of_cut("{file.text()}: line {number}") }
+  warn_if_cut(lines.tail_of(text), file)
   calendar.with_days_off(Schedule.of(week, given.dates))
 }
 
@@ -155,13 +162,13 @@ fn print_comparison(calendar: Calendar, options: Compare) -> u8 {
 
 fn run(command: Command) -> u8 {
   // Each command gets the office and the options that were named, and runs once.
-  claim before due.print_deadlines(calendar, input, promise) {
+  claim before due.print_deadlines(calendar, reader, promise) {
     command is :due(office_file, starts, options)
       and has_hours_from(office_file, calendar)
       and has_all_days_off(calendar)
       and promise == options.within.promise
       and any io.reader_or_stdin(path) returned opened {
-        path == starts?.path() and identical(input, opened)
+        path == starts?.path() and identical(reader.input, opened)
       }
   }
 
@@ -189,13 +196,13 @@ fn run(command: Command) -> u8 {
   match command {
     :due(office_file, starts, options) => {
       calendar = read_calendar(office_file)
-      input = io.reader_or_stdin(starts?.path())
+      var reader = lines.Reader.of(io.reader_or_stdin(starts?.path()))
       promise = options.within.promise
-      unended_line = due.print_deadlines(calendar, input, promise) catch due.RefusedLine(line) {
-        fail BadInput { message: "line {line.line_number}: {line.problem.message}" }
+      due.print_deadlines(calendar, edit reader, promise) catch due.RefusedLine(line) {
+        fail BadInput { message: "{place(line.line_number)}: {line.problem.message}" }
       }
 
-      if unended_line is some(number) { warn_of_cut("line {number}") }
+      warn_if_cut(reader.tail)
       0
     }
     :compare(office_file, options) => print_comparison(read_calendar(office_file), options)

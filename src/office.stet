@@ -353,11 +353,3 @@ pub fn parse(text: Str) -> Office {
   weekly = WeeklyHours { days, half_day_closing: half_day_closing else default_half_day_closing }
   Office { weekly, dates }
 }
-
-// The last line's number, if it isn't blank and has no ending. A comment isn't blank.
-pub fn unended_line(text: Str) -> Int? {
-  if text.ends_with("\n") { return none }
-  lines = text.lines()
-  last = try lines.last()
-  if last.trim().is_empty() { none } else { lines.size }
-}
