@@ -52,74 +52,69 @@ test "however its lines end, an office is read whole or refused where they're ru
   }
 }
 
-fn problem_in(line: Str) -> Problem? {
-  _ = parse("sat 09:00-12:00\nhalf-days 11:00\n{line}") catch e {
-    expect e.line_number == 3
+const weekly_lines = "sat 09:00-12:00\nhalf-days 11:00\n"
+const dated_lines = "2027-02-01 closed\n2027-07-01..2027-07-31 mon-fri 08:00-15:00\n"
+
+// What's wrong with this line, when it follows the earlier ones.
+fn problem_after(earlier: Str, line: Str) -> Problem? {
+  _ = parse(earlier + line) catch e {
+    expect e.line_number == earlier.count("\n") + 1
     return e.problem
   }
 
   none
 }
 
-test problem_in {
-  "mon 09:00-17:00"                   => none
-  "mon"                               => :bad_line
-  "mon 09:00-17:00 tea 15:00-15:10"   => :bad_line
-  "mon 09:00-17:00 # all day\r\r\n"   => none
-  "\u{c}"                             => none
-  "# Mondays\rmon 09:00-17:00"        => :bad_line_ending
-  "monday 09:00-17:00"                => :bad_days
-  "fri-mon 09:00-17:00"               => :bad_days
-  "mon 09:00"                         => :bad_span
-  "mon 09:00-09:00"                   => :bad_span
-  "mon 22:00-06:00"                   => :bad_span
-  "mon 09:00-24:01"                   => :bad_time
-  "mon 09:00-17:00 lunch 09:00-10:00" => :lunch_outside
-  "mon 09:00-17:00 lunch 16:00-17:00" => :lunch_outside
-  "sat 09:00-12:00"                   => :repeated_day
-  "fri-sun 09:00-17:00"               => :repeated_day
-  "half-days 11:00"                   => :repeated_half_days
+test problem_after {
+  weekly_lines, "mon 09:00-17:00"                   => none
+  weekly_lines, "mon"                               => :bad_line
+  weekly_lines, "mon 09:00-17:00 tea 15:00-15:10"   => :bad_line
+  weekly_lines, "mon 09:00-17:00 # all day\r\r\n"   => none
+  weekly_lines, "\u{c}"                             => none
+  weekly_lines, "# Mondays\rmon 09:00-17:00"        => :bad_line_ending
+  weekly_lines, "monday 09:00-17:00"                => :bad_days
+  weekly_lines, "fri-mon 09:00-17:00"               => :bad_days
+  weekly_lines, "mon 09:00"                         => :bad_span
+  weekly_lines, "mon 09:00-09:00"                   => :bad_span
+  weekly_lines, "mon 22:00-06:00"                   => :bad_span
+  weekly_lines, "mon 09:00-24:01"                   => :bad_time
+  weekly_lines, "mon 09:00-17:00 lunch 09:00-10:00" => :lunch_outside
+  weekly_lines, "mon 09:00-17:00 lunch 16:00-17:00" => :lunch_outside
+  weekly_lines, "sat 09:00-12:00"                   => :repeated_day
+  weekly_lines, "fri-sun 09:00-17:00"               => :repeated_day
+  weekly_lines, "half-days 11:00"                   => :repeated_half_days
 }
 
-fn problem_in_dated(line: Str) -> Problem? {
-  _ = parse("2027-02-01 closed\n2027-07-01..2027-07-31 mon-fri 08:00-15:00\n{line}") catch e {
-    expect e.line_number == 3
-    return e.problem
-  }
-
-  none
-}
-
-test problem_in_dated {
-  "2028-02-29\tclosed# leap day"               => none
-  "0001-01-01..9999-12-31 closed"              => none
-  "2027-02-01..2027-02-01 closed"              => none
-  "2027-07-01..2027-07-01 fri 09:00-10:00"     => none
-  "2027-07-31..2027-08-31 mon-sun 09:00-10:00" => none
-  "2027-07-30..2027-08-31 mon-sun 09:00-10:00" => :overlapping_ranges
-  "2027-07-01..2027-07-31 mon-fri 08:00-15:00" => :overlapping_ranges
-  "0001-01-01..9999-12-31 wed 09:00-10:00"     => :overlapping_ranges
-  "2027-02-01 closed"                          => :repeated_date
-  "2027-02-01 09:00-10:00"                     => :repeated_date
-  "2027-02-29 closed"                          => :bad_date
-  "0000-12-31 closed"                          => :bad_date
-  "2027-2-2 closed"                            => :bad_date
-  "2027-02-02.. closed"                        => :bad_date
-  "2027-02-02...2027-02-03 closed"             => :bad_date
-  "2027-02-02..10000-01-01 closed"             => :bad_date
-  "2027-02-03..2027-02-02 closed"              => :backward_range
-  "2027-02-02"                                 => :bad_single_date
-  "2027-02-02 tue closed"                      => :bad_single_date
-  "2027-02-02 tue 09:00-10:00"                 => :bad_single_date
-  "2027-02-02 .. 2027-02-03 closed"            => :bad_single_date
-  "2027-02-02.2027-02-03 closed"               => :bad_range
-  "2027-02-02..2027-02-03"                     => :bad_range
-  "2027-02-02..2027-02-03 tue"                 => :bad_range
-  "2027-02-02..2027-02-03 09:00-10:00"         => :bad_range
-  "2027-02-02..2027-02-03 fri-mon closed"      => :bad_days
-  "2027-02-02..2027-02-03 09:00-17:00 lunch 12:00-13:00" => :bad_days
-  "2027-02-02 closed lunch 12:00-13:00"        => :bad_span
-  "2027-02-02 09:00-12:00 lunch 12:00-13:00"   => :lunch_outside
+test problem_after {
+  dated_lines, "2028-02-29\tclosed# leap day"               => none
+  dated_lines, "0001-01-01..9999-12-31 closed"              => none
+  dated_lines, "2027-02-01..2027-02-01 closed"              => none
+  dated_lines, "2027-07-01..2027-07-01 fri 09:00-10:00"     => none
+  dated_lines, "2027-07-31..2027-08-31 mon-sun 09:00-10:00" => none
+  dated_lines, "2027-07-30..2027-08-31 mon-sun 09:00-10:00" => :overlapping_ranges
+  dated_lines, "2027-07-01..2027-07-31 mon-fri 08:00-15:00" => :overlapping_ranges
+  dated_lines, "0001-01-01..9999-12-31 wed 09:00-10:00"     => :overlapping_ranges
+  dated_lines, "2027-02-01 closed"                          => :repeated_date
+  dated_lines, "2027-02-01 09:00-10:00"                     => :repeated_date
+  dated_lines, "2027-02-29 closed"                          => :bad_date
+  dated_lines, "0000-12-31 closed"                          => :bad_date
+  dated_lines, "2027-2-2 closed"                            => :bad_date
+  dated_lines, "2027-02-02.. closed"                        => :bad_date
+  dated_lines, "2027-02-02...2027-02-03 closed"             => :bad_date
+  dated_lines, "2027-02-02..10000-01-01 closed"             => :bad_date
+  dated_lines, "2027-02-03..2027-02-02 closed"              => :backward_range
+  dated_lines, "2027-02-02"                                 => :bad_single_date
+  dated_lines, "2027-02-02 tue closed"                      => :bad_single_date
+  dated_lines, "2027-02-02 tue 09:00-10:00"                 => :bad_single_date
+  dated_lines, "2027-02-02 .. 2027-02-03 closed"            => :bad_single_date
+  dated_lines, "2027-02-02.2027-02-03 closed"               => :bad_range
+  dated_lines, "2027-02-02..2027-02-03"                     => :bad_range
+  dated_lines, "2027-02-02..2027-02-03 tue"                 => :bad_range
+  dated_lines, "2027-02-02..2027-02-03 09:00-10:00"         => :bad_range
+  dated_lines, "2027-02-02..2027-02-03 fri-mon closed"      => :bad_days
+  dated_lines, "2027-02-02..2027-02-03 09:00-17:00 lunch 12:00-13:00" => :bad_days
+  dated_lines, "2027-02-02 closed lunch 12:00-13:00"        => :bad_span
+  dated_lines, "2027-02-02 09:00-12:00 lunch 12:00-13:00"   => :lunch_outside
 }
 
 fn text_of(dated: DatedLine) -> Text {

@@ -42,9 +42,9 @@ pub fn at(text: Str) -> Minute { minutes.parse_start(text) else panic("bad sampl
 
 pub fn day(date: Str) -> Day { at("{date} 00:00") / per_day }
 
-pub fn schedule_of(text: Str) -> Schedule {
-  Schedule.of(Week.of(weekly_of(text)) else panic("it never opens"), office_of(text).dates)
-}
+pub fn week_of(text: Str) -> Week { Week.of(weekly_of(text)) else panic("it never opens") }
+
+pub fn schedule_of(text: Str) -> Schedule { Schedule.of(week_of(text), office_of(text).dates) }
 
 // It has the real holidays of 2026 to 2029.
 pub fn sample_calendar(text: Str = office_text) -> Calendar {

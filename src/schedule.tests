@@ -2,14 +2,14 @@ import ./hours { Span }
 import ./minutes { end_of_calendar, per_week }
 import ./plain_dates { Sketch, dates_of, plain_hours }
 import ./ranges { Range }
-import ./samples { weekly_of }
+import ./samples { week_of }
 
 // The hours change for good after the first week.
 fn changed_to(hours: Hours?) -> Schedule {
   var dates = Dates.new()
   range = Range { first: 7, last: samples.day("9999-12-31"), weekdays: (:mon, :tue) }
   expect dates.add(:range(range, hours))
-  Schedule.of(Week.of(weekly_of("mon 00:00-01:00")) else panic("it never opens"), dates)
+  Schedule.of(week_of("mon 00:00-01:00"), dates)
 }
 
 test "whole weeks are jumped inside a range" {

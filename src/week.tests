@@ -1,6 +1,4 @@
-import ./samples { office_text, weekly_of }
-
-fn week_of(text: Str) -> Week { Week.of(weekly_of(text)) else panic("it never opens") }
+import ./samples { office_text, week_of, weekly_of }
 
 expect Week.of(weekly_of("half-days 12:00")) is none
 
