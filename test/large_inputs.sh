@@ -1,5 +1,5 @@
 #!/bin/sh
-# Runs the built program, $PROGRAM, on large inputs. It runs in an empty folder.
+# Runs the built program, $PROGRAM, on large inputs with no dated lines. It runs in an empty folder.
 set -eu
 
 cat > office <<'END'
