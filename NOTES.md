@@ -12,12 +12,10 @@
 9. An input whose last line isn't blank and has no LF is read like any other, and gets one warning unless it's refused. A warning never changes standard output or the exit code.
 
 ## Other rules
-- Times are on the office's own clock. There are no time zones, and every day has 24 hours.
 - A start is a time from 00:00 to 23:59:59, so 24:00 is refused. A deadline that's a second after midnight is printed as 00:00:01 of the new day.
 - A day has one opening and at most one lunch, and closes by 24:00.
 - A half day never opens the office for longer than usual, and is a day off if it closes before the usual opening.
 - Two ranges with hours clash even if the date that both cover is a holiday, or another line decides it.
-- In the office's file, `#` begins a comment, and a date in the year 0 doesn't exist.
 - The office's lines end with LF or CR LF. A line with another kind of break inside it, such as CR alone, is refused, since a comment could hide the hours that follow.
 - In either input, a line is blank if it has only ASCII whitespace. `due` ignores that around a start.
 - Each input is warned of by itself. An office's file that's accepted gets its warning at once, even if the starts or the comparison are then refused. The starts get theirs after the last answer.
