@@ -42,7 +42,11 @@ pub proof fn no_dated_lines_change_no_cause(
 
   spec midnight = ((answers.new_due - 1) / per_day + 1) * per_day
   prove every minute: Int { calendar.works(minute) == undated.works(minute) }
+
+  // So both calendars count the same minutes up to the deadline…
   same_count(calendar, undated, answers.start, answers.new_due)
+
+  // …and from there to midnight, which decides what the stop is called.
   same_count(calendar, undated, answers.new_due, midnight)
   prove every due: Deadline {
     if undated.working_minutes(answers.start, due) == promise and undated.works(due - 1) {
